@@ -1,0 +1,107 @@
+// Integrals and roots of functions that have no closed form.
+
+import ./interval { Interval }
+
+// Returns the point between `inside` and `outside` where `is_inside` stops being true. It's never
+// asked about those two.
+pub fn boundary(inside: F64, outside: F64, halvings: Int, is_inside: fn(F64) -> Bool) -> F64 {
+  var yes = inside, no = outside
+  for _ in 0..halvings {
+    middle = (yes + no) / 2.0
+    if is_inside(middle) { yes = middle } else { no = middle }
+  }
+
+  (yes + no) / 2.0
+}
+
+// Cuts an interval at those of the marks that are inside it.
+pub fn split_at(whole: Interval, marks: [F64]) -> List<Interval> {
+  var ends = marks.filter(mark => whole.start < mark < whole.end)
+  ends.sort()
+  ends.dedup()
+  ends.push(whole.end)
+  List.filled_by(ends.size, at => Interval {
+    start: if at == 0 { whole.start } else { ends[at - 1] },
+    end: ends[at],
+  })
+}
+
+// Visits an interval in equal steps, none of them longer than `longest`.
+pub fn each_step(whole: Interval, longest: F64, visit: fn(Interval)) {
+  count = max((whole.length() / longest).ceil(), 1.0).to_int() else panic("a step has no length")
+  var start = whole.start
+  for done in 1..=count {
+    end = if done == count {
+      whole.end
+    } else {
+      whole.start + whole.length() * F64(done) / F64(count)
+    }
+
+    visit(Interval { start, end })
+    start = end
+  }
+}
+
+// The 15-point Kronrod rule on -1 to 1, and the 7-point Gauss rule that shares its points. Each row
+// is a point, which is also used with its sign changed, and its weight in each rule. So the weights
+// of 0 are halved.
+const kronrod_rule: [(F64, F64, F64); 8] = [
+  (0.9914553711208126, 0.022935322010529225, 0.0),
+  (0.9491079123427585, 0.06309209262997855, 0.1294849661688697),
+  (0.8648644233597691, 0.10479001032225018, 0.0),
+  (0.7415311855993944, 0.14065325971552592, 0.27970539148927667),
+  (0.5860872354676911, 0.1690047266392679, 0.0),
+  (0.4058451513773972, 0.19035057806478541, 0.3818300505051189),
+  (0.20778495500789847, 0.20443294007529889, 0.0),
+  (0.0, 0.20948214108472783 / 2.0, 0.4179591836734694 / 2.0),
+]
+
+// Rounding can keep an estimate of the error from ever falling, so the refinement has to end. This
+// is enough to close in on several corners or jumps.
+const max_splits = 100
+
+data Panel { extent: Interval, area: F64, error: F64 }
+
+fn panel(extent: Interval, f: fn(F64) -> F64) -> Panel {
+  middle = extent.middle()
+  half = extent.length() / 2.0
+  var fine = 0.0, coarse = 0.0
+  for (point, fine_weight, coarse_weight) in kronrod_rule {
+    pair = if point == 0.0 {
+      2.0 * f(middle)
+    } else {
+      f(middle - half * point) + f(middle + half * point)
+    }
+
+    fine += fine_weight * pair
+    coarse += coarse_weight * pair
+  }
+
+  Panel { extent, area: fine * half, error: ((fine - coarse) * half).abs() }
+}
+
+// Integrates f, by splitting the worst panel until the estimated error is within the tolerance.
+pub fn integrate(over: Interval, tolerance: F64, f: fn(F64) -> F64) -> F64 {
+  first = panel(over, f)
+  if first.error <= tolerance { return first.area }
+
+  var panels: List<Panel> = [first]
+  for _ in 0..max_splits {
+    at = panels.find_max_by(each => each.error) else panic("there's always a panel")
+    worst = panels[at].extent
+    panels[at] = panel(Interval { ..worst, end: worst.middle() }, f)
+    panels.push(panel(Interval { ..worst, start: worst.middle() }, f))
+    if panels.sum(each => each.error) <= tolerance { break }
+  }
+
+  panels.sum(each => each.area)
+}
+
+// Integrates a function that may rise like a square root at either end, as the width of a round
+// shape does. A change of variable crowds the points toward the ends, which makes it smooth.
+pub fn integrate_rounded(over: Interval, tolerance: F64, f: fn(F64) -> F64) -> F64 {
+  length = over.length()
+  integrate(Interval { start: 0.0, end: 1.0 }, tolerance, u => {
+    f(over.start + length * u * u * (3.0 - 2.0 * u)) * length * 6.0 * u * (1.0 - u)
+  })
+}

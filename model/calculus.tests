@@ -1,0 +1,44 @@
+import math { pi }
+
+const unit = Interval { start: 0.0, end: 1.0 }
+
+test "one panel is exact for a polynomial" {
+  power = each(0..=13)
+  found = panel(unit, x => x.powi(power))
+  expect found.area.is_near(1.0 / F64(power + 1), 1e-15) and found.error < 1e-15
+}
+
+test "a corner and a jump are closed in on" {
+  expect integrate(unit, 1e-10, x => (x - 0.3).abs()).is_near(0.29, 1e-10)
+  expect integrate(unit, 1e-10, x => if x < 0.3 { 1.0 } else { 0.0 }).is_near(0.3, 1e-9)
+}
+
+test "a tolerance that can't be met still gives an answer" {
+  expect integrate(unit, 0.0, x => x.sqrt()).is_near(2.0 / 3.0, 1e-14)
+}
+
+test "half a circle takes one panel" {
+  var calls = 0
+  area = integrate_rounded(unit, 1e-6, x => {
+    calls += 1
+    (x * (1.0 - x)).sqrt()
+  })
+
+  expect area.is_near(pi / 8.0, 1e-12) and calls == 15
+}
+
+test "a boundary is found from either side" {
+  expect boundary(0.0, 2.0, 60, x => x * x < 2.0).is_near(2.0.sqrt(), 1e-15)
+  expect boundary(2.0, 0.0, 60, x => x * x > 2.0).is_near(2.0.sqrt(), 1e-15)
+}
+
+test "marks may be unsorted, repeated or outside" {
+  parts = split_at(unit, [0.5, 7.0, 0.25, 0.5, 0.0])
+  expect parts.map(part => (part.start, part.end)) == [(0.0, 0.25), (0.25, 0.5), (0.5, 1.0)]
+}
+
+test "steps are equal, and cover the interval" {
+  var steps = List<(F64, F64)>()
+  each_step(unit, 0.3, step => steps.push((step.start, step.end)))
+  expect steps == [(0.0, 0.25), (0.25, 0.5), (0.5, 0.75), (0.75, 1.0)]
+}
