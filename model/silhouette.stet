@@ -1,0 +1,86 @@
+// The light that round, dark bodies hide from a star without spots. Lengths are in radii of the
+// star, and measured on the sky from its center.
+
+import ./calculus { integrate_rounded, split_at }
+import ./interval { Interval, times_counted }
+import ./limb { LimbDarkening }
+import ./ring { Arc, half_width_above, uncovered }
+
+// The error that's aimed for in each integral over the star's face, as a part of all its light.
+pub const light_tolerance = 1e-8
+
+pub data Silhouette { x: F64, y: F64, radius: F64 }
+
+pub fn Silhouette.distance_to(self, x: F64, y: F64) -> F64 {
+  ((@x - x) * (@x - x) + (@y - y) * (@y - y)).sqrt()
+}
+
+// A silhouette in polar coordinates.
+data Polar { distance: F64, direction: F64, radius: F64 }
+
+fn Silhouette.polar(self) -> Polar {
+  Polar { distance: @distance_to(0.0, 0.0), direction: @y.atan2(@x), radius: @radius }
+}
+
+// Returns what it covers of the ring with this radius around the star's center.
+fn Polar.arc(self, ring: F64) -> Arc {
+  level = ring * ring + (@distance - @radius) * (@distance + @radius)
+  Arc { middle: @direction, half_width: half_width_above(level, 2.0 * ring * @distance) }
+}
+
+// Returns the parts of a ring whose light this body is the one to hide.
+fn hidden_parts(body: Polar, nearer: [Polar], ring: F64) -> List<Interval> {
+  // **Darkened once.** A point is counted once if this body covers it and no nearer one does, and
+  // otherwise not at all.
+  claim every angle: F64 {
+    times_counted(result, angle) == Int(
+      body.arc(ring).angles().has(angle) and not nearer.any(other => other.arc(ring).covers(angle))
+    )
+  }
+
+  uncovered(body.arc(ring), nearer.map(other => other.arc(ring)))
+}
+
+// Returns the rings on which the covered angle changes abruptly, because the ring grazes an outline
+// or passes through a point where two cross. An integral could step over those without noticing.
+fn abrupt_rings(bodies: [Silhouette]) -> List<F64> {
+  var rings = List<F64>()
+  for at, a in bodies {
+    distance = a.distance_to(0.0, 0.0)
+    rings.extend([(distance - a.radius).abs(), distance + a.radius])
+
+    for b in bodies[..at] {
+      apart = a.distance_to(b.x, b.y)
+      if not (a.radius - b.radius).abs() < apart < a.radius + b.radius { continue }
+
+      // The two points are `along` the line from a to b, and `aside` from it.
+      (dx, dy) = ((b.x - a.x) / apart, (b.y - a.y) / apart)
+      along = (apart + (a.radius - b.radius) * (a.radius + b.radius) / apart) / 2.0
+      aside = max(a.radius * a.radius - along * along, 0.0).sqrt()
+      for side in [aside, -aside] {
+        rings.push((a.x + along * dx - side * dy).hypot(a.y + along * dy + side * dx))
+      }
+    }
+  }
+
+  rings
+}
+
+// Returns the part of the star's light that a body hides, apart from what the nearer ones do.
+pub fn hidden_light(limb: LimbDarkening, body: Silhouette, nearer: [Silhouette]) -> F64 {
+  own = body.polar()
+  rings = Interval {
+    start: max(own.distance - own.radius, 0.0),
+    end: min(own.distance + own.radius, 1.0),
+  }
+
+  if rings.start >= rings.end { return 0.0 }
+
+  touching = nearer.filter(other => other.distance_to(body.x, body.y) < other.radius + body.radius)
+  others = touching.map(other => other.polar())
+  bands = split_at(rings, abrupt_rings(touching + [body]))
+  bands.sum(band => integrate_rounded(band, light_tolerance, ring => {
+    angle = hidden_parts(own, others, ring).sum(part => part.length())
+    angle * ring * limb.brightness((1.0 - ring * ring).sqrt())
+  }))
+}
