@@ -42,6 +42,15 @@ pub fn each_step(whole: Interval, longest: F64, visit: fn(Interval)) {
   }
 }
 
+// Visits points and weights for integrating something that's smooth over each step, by the
+// two-point Gauss rule. The weights add up to the interval's length.
+pub fn each_point(whole: Interval, longest_step: F64, visit: fn(F64, F64)) {
+  each_step(whole, longest_step, step => {
+    half = step.length() / 2.0
+    for side in [-1.0, 1.0] { visit(step.middle() + side * half / 3.0.sqrt(), half) }
+  })
+}
+
 // The 15-point Kronrod rule on -1 to 1, and the 7-point Gauss rule that shares its points. Each row
 // is a point, which is also used with its sign changed, and its weight in each rule. So the weights
 // of 0 are halved.

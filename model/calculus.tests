@@ -42,3 +42,9 @@ test "steps are equal, and cover the interval" {
   each_step(unit, 0.3, step => steps.push((step.start, step.end)))
   expect steps == [(0.0, 0.25), (0.25, 0.5), (0.5, 0.75), (0.75, 1.0)]
 }
+
+test "the points of each step are exact for a cubic" {
+  var total = 0.0
+  each_point(unit, each(0.3, 1.0, F64.infinity()), (x, weight) => { total += weight * x.powi(3) })
+  expect total.is_near(0.25, 1e-15)
+}

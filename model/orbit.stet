@@ -87,7 +87,11 @@ pub fn Planet.silhouette(self, time: F64) -> Silhouette? {
   claim (result is not none) == (@orbit.position(time).z > 0.0)
 
   place = @orbit.position(time)
-  if place.z > 0.0 { Silhouette { x: place.x, y: place.y, radius: @radius } } else { none }
+  if place.z > 0.0 {
+    Silhouette { x: place.x, y: place.y, z: place.z, radius: @radius }
+  } else {
+    none
+  }
 }
 
 // The planet's distance from the star on the sky, as a part of its true distance.

@@ -9,7 +9,8 @@ import ./ring { Arc, half_width_above, uncovered }
 // The error that's aimed for in each integral over the star's face, as a part of all its light.
 pub const light_tolerance = 1e-8
 
-pub data Silhouette { x: F64, y: F64, radius: F64 }
+// A body's outline on the sky. The larger its z, the nearer it is to the observer.
+pub data Silhouette { x: F64, y: F64, z: F64, radius: F64 }
 
 pub fn Silhouette.distance_to(self, x: F64, y: F64) -> F64 {
   ((@x - x) * (@x - x) + (@y - y) * (@y - y)).sqrt()

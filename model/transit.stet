@@ -1,0 +1,72 @@
+// Averages the light that crossing bodies hide over an exposure.
+
+import ./calculus { each_point, split_at }
+import ./interval { Interval }
+import ./orbit { Planet }
+import ./silhouette { Silhouette }
+
+// A body, and the time of one of its crossings.
+pub data Transit { planet: Planet, time: Interval }
+
+// Enough for an error of about a millionth of the star's light as a planet enters or leaves.
+const steps_per_transit = 200.0
+
+// Returns the longest step of time that follows all of these transits closely.
+pub fn transit_step(transits: [Transit]) -> F64 {
+  (transits.map(transit => transit.time.length()).min() else F64.infinity()) / steps_per_transit
+}
+
+// Cuts an exposure at every contact, so that no transit can slip between two steps.
+pub fn split_at_contacts(exposure: Interval, transits: [Transit]) -> List<Interval> {
+  split_at(exposure, transits.flat_map(transit => [transit.time.start, transit.time.end]))
+}
+
+// Returns the light that one of the planets hides at an instant. `light_behind` is given its
+// outline and those of the nearer planets. Of two at the same distance, the first counts as nearer.
+fn hidden_by(
+  planets: [Planet],
+  at: Size,
+  time: F64,
+  light_behind: fn(F64, Silhouette, [Silhouette]) -> F64,
+) -> F64 {
+  require at < planets.size
+
+  // **Nothing from behind.**
+  claim if planets[at].orbit.position(time).z <= 0.0 { result == 0.0 }
+
+  body = planets[at].silhouette(time) else return 0.0
+  var nearer = List<Silhouette>()
+  for other_at, planet in planets {
+    if other_at == at { continue }
+    other = planet.silhouette(time) else continue
+    if other.z > body.z or (other.z == body.z and other_at < at) { nearer.push(other) }
+  }
+
+  light_behind(time, body, nearer)
+}
+
+// Returns the light that each transit hides, averaged over the whole exposure. `longest_step` is
+// how long the star's face can be taken to change smoothly.
+pub fn mean_hidden(
+  transits: [Transit],
+  exposure: Interval,
+  longest_step: F64,
+  light_behind: fn(F64, Silhouette, [Silhouette]) -> F64,
+) -> List<F64> {
+  var means = List.filled(transits.size, 0.0)
+  for part in split_at_contacts(exposure, transits) {
+    positions =
+      List.filled_by(transits.size, at => at).filter(at => transits[at].time.overlaps(part))
+    if positions.is_empty() { continue }
+
+    under_way = positions.map(at => transits[at])
+    planets = under_way.map(transit => transit.planet)
+    each_point(part, min(longest_step, transit_step(under_way)), (time, weight) => {
+      for at, position in positions {
+        means[position] += weight / exposure.length() * hidden_by(planets, at, time, light_behind)
+      }
+    })
+  }
+
+  means
+}
