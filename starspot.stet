@@ -1,1 +1,83 @@
 // Makes light curves of a spotted, flaring star with planets, and records what caused every dip.
+
+import ./model/checks { Problem, check_schedule, check_setup }
+import ./model/crossing { Crossing, mark_observed }
+import ./model/history { history_during }
+import ./model/interval { Interval }
+import ./model/photometry { Photometer, Share }
+import ./model/setup { Exposure, Setup }
+
+// A star, its planets and its whole history. Nothing changes it once it's made, so several threads
+// may observe it at once.
+pub type System { setup: Setup }
+
+// What the telescope measured in one exposure.
+pub data Sample {
+  // The middle of the exposure.
+  time: F64,
+  // The mean brightness. It's 1 when nothing is happening.
+  flux: F64,
+}
+
+// What really happened. The events are those that overlap the time from the schedule's earliest
+// start to its latest end, gaps included, in order of their starts.
+pub data Truth {
+  crossings: List<Crossing>,
+  // For each sample, a share for every cause that changed it. Its flux is 1 plus those.
+  shares: List<List<Share>>,
+}
+
+// The samples are in the schedule's order. They're all that a search should be shown.
+pub data Observation { samples: List<Sample>, truth: Truth }
+
+export fn System.new(setup: Setup) -> System fails Problem {
+  check_setup(setup)
+  System { setup }
+}
+
+// Takes a sample for each exposure. The exposures may be in any order, and may overlap.
+export fn System.observe(self, schedule: [Exposure]) -> Observation fails Problem {
+  // **Observed.** A crossing counts as observed just when an exposure overlaps it.
+  claim if succeeds {
+    every crossing in result.truth.crossings {
+      crossing.is_observed == any exposure in schedule {
+        exposure.time.start < crossing.time.end and crossing.time.start < exposure.time.end
+      }
+    }
+  }
+
+  // **Explained.** Each exposure has a sample, and the sample's recorded causes add up to it.
+  claim if succeeds {
+    result.samples.size == schedule.size
+      and result.truth.shares.size == schedule.size
+      and every at, sample in result.samples {
+        identical(sample.flux, 1.0 + result.truth.shares[at].sum(share => share.change))
+      }
+  }
+
+  check_schedule(schedule)
+  times = schedule.map(exposure => exposure.time)
+  span = span_of(times)
+    else return Observation { samples: [], truth: Truth { crossings: [], shares: [] } }
+
+  history = history_during(@setup, span)
+  photometer = Photometer(@setup, history)
+  shares = schedule.map(exposure => photometer.shares(exposure))
+  samples = List.filled_by(schedule.size, at => Sample {
+    time: times[at].middle(),
+    flux: 1.0 + shares[at].sum(share => share.change),
+  })
+
+  Observation {
+    samples,
+    truth: Truth { crossings: mark_observed(history.crossings, times), shares },
+  }
+}
+
+// Returns the shortest interval that holds all of these, if there are any.
+fn span_of(times: [Interval]) -> Interval? {
+  Interval {
+    start: try times.map(time => time.start).min(),
+    end: try times.map(time => time.end).max(),
+  }
+}
