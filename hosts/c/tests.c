@@ -1,0 +1,103 @@
+// Tests the library as a C pipeline sees it.
+#include <math.h>
+#include <stdio.h>
+#include <stdlib.h>
+#include <string.h>
+
+#include "starspot.h"
+
+#define EXPECT(condition)                                         \
+  do {                                                            \
+    if (!(condition)) {                                           \
+      printf("%s:%d: FAILED: %s\n", __FILE__, __LINE__, #condition); \
+      exit(1);                                                    \
+    }                                                             \
+  } while (0)
+
+#define COUNT(array) (sizeof(array) / sizeof *(array))
+
+// It hides 1% of an evenly lit star, for 0.07 days on each side of days 1, 5, 9 and so on.
+static const starspot_Planet jupiter = {
+    .radius = 0.1,
+    .orbit = {.period = 4, .transit_time = 1, .semi_major_axis = 10, .inclination = 90},
+};
+
+static starspot_Setup with_planets(starspot_Planet *planets, size_t count) {
+  return (starspot_Setup){.planets = {planets, count, 0}};
+}
+
+static starspot_Exposure around(double time) {
+  return (starspot_Exposure){.time = {time - 0.001, time + 0.001}};
+}
+
+static starspot_System make(starspot_Setup setup) {
+  starspot_SystemOrProblem made = starspot_System_new(&setup);
+  EXPECT(made.kind == starspot_SystemOrProblem_ok);
+  return made.ok;
+}
+
+static starspot_Observation observe(const starspot_System *system, const starspot_Exposure *schedule,
+                                    size_t count) {
+  starspot_ObservationOrProblem seen =
+      starspot_System_observe(system, (starspot_ExposureSlice){schedule, count});
+  EXPECT(seen.kind == starspot_ObservationOrProblem_ok);
+  return seen.ok;
+}
+
+static bool text_is(starspot_Text text, const char *expected) {
+  return text.size == strlen(expected) && memcmp(text.data, expected, text.size) == 0;
+}
+
+static void test_a_transit_and_its_truth(void) {
+  starspot_Planet planets[] = {jupiter, jupiter};
+  starspot_System system = make(with_planets(planets, COUNT(planets)));
+  memset(planets, 0, sizeof planets);  // The system has its own copy.
+
+  starspot_Exposure schedule[] = {around(1), around(3), around(6)};
+  starspot_Observation seen = observe(&system, schedule, COUNT(schedule));
+  starspot_drop_System(&system);  // The observation outlives it.
+
+  // Twins hide the same patch, and they hide nothing from behind the star.
+  EXPECT(seen.samples.size == 3 && fabs(seen.samples.data[0].flux - 0.99) < 1e-9);
+  EXPECT(seen.samples.data[1].flux == 1 && seen.truth.shares.data[1].size == 0);
+
+  starspot_Cause cause = seen.truth.shares.data[0].data[0].cause;
+  EXPECT(cause.kind == starspot_Cause_crossing);
+  starspot_Crossing crossing = seen.truth.crossings.data[cause.crossing];
+  EXPECT(crossing.kind.kind == starspot_CrossingKind_transit && crossing.kind.transit == 0);
+  EXPECT(crossing.number == 0 && crossing.is_observed);
+
+  // The crossings of day 5 fell in a gap.
+  EXPECT(seen.truth.crossings.size == 4 && !seen.truth.crossings.data[3].is_observed);
+  starspot_drop_Observation(&seen);
+}
+
+static void test_refusals(void) {
+  starspot_Planet planets[] = {jupiter, jupiter};
+  planets[1].orbit.eccentricity = 1.5;
+  starspot_Setup setup = with_planets(planets, COUNT(planets));
+  starspot_SystemOrProblem made = starspot_System_new(&setup);
+  EXPECT(made.kind == starspot_SystemOrProblem_failed);
+  EXPECT(text_is(made.failed.field, "planets[1].orbit.eccentricity"));
+  EXPECT(text_is(made.failed.reason, "must be from 0 to 0.99, but is 1.5"));
+  starspot_drop_Problem(&made.failed);
+
+  starspot_System system = make(with_planets(NULL, 0));
+  starspot_Exposure schedule[] = {around(1), around(NAN)};
+  starspot_ObservationOrProblem seen =
+      starspot_System_observe(&system, (starspot_ExposureSlice){schedule, COUNT(schedule)});
+  EXPECT(seen.kind == starspot_ObservationOrProblem_failed);
+  EXPECT(text_is(seen.failed.field, "schedule[1].time.start"));
+  starspot_drop_Problem(&seen.failed);
+
+  starspot_Observation nothing = observe(&system, NULL, 0);
+  EXPECT(nothing.samples.size == 0);
+  starspot_drop_Observation(&nothing);
+  starspot_drop_System(&system);
+}
+
+int main(void) {
+  test_a_transit_and_its_truth();
+  test_refusals();
+  puts("The C tests passed.");
+}

@@ -1,0 +1,11 @@
+#!/bin/sh
+# Builds the library for C, and runs the C programs against it. It runs in the package's folder.
+set -eu
+
+stet build --lib c starspot.stet -o dist/c
+for program in hosts/c/*.c; do
+  cc -O2 -Wall -Wextra -Werror -iquote dist/c "$program" dist/c/libstarspot.a -pthread -lm \
+    -o "dist/$(basename "$program" .c)"
+done
+
+dist/tests
