@@ -1,0 +1,78 @@
+// Where and when spots are born, and how they grow and decay.
+
+import ./chance { Arrivals, Range }
+import ./interval { Interval }
+
+// A spot is born round. Its area grows steadily from nothing until its peak, and then shrinks
+// steadily to nothing, while each of its latitudes is carried along at that latitude's own rate.
+pub data Spot {
+  life: Interval,
+  peak_time: F64,
+  // Of its center, in degrees north.
+  latitude: F64,
+  // Of its center at its peak, in degrees. 0 faces the observer, and it rises as the star turns.
+  longitude: F64,
+  // At its peak, in degrees of the star's surface, as if it were still round.
+  radius: F64,
+}
+
+// Returns the spot's area, as a part of what it is at its peak.
+pub fn Spot.growth(self, time: F64) -> F64 {
+  if not @life.has(time) { return 0.0 }
+  if time < @peak_time {
+    (time - @life.start) / (@peak_time - @life.start)
+  } else {
+    (@life.end - time) / (@life.end - @peak_time)
+  }
+}
+
+// How spots appear at random.
+pub data SpotActivity {
+  // How many there are at a time, on average, over the whole star. If it's 0, the rest is ignored.
+  count: F64 = 0.0,
+  // The average, in days. Each spot lives from half as long to half as long again.
+  lifetime: F64 = 0.0,
+  // In degrees. Each doubling of the radius is as common as any other.
+  radius: Range = Range { low: 0.0, high: 0.0 },
+  // In degrees from the equator. There's a belt on each side of it.
+  latitude: Range = Range { low: 0.0, high: 0.0 },
+}
+
+// As on the Sun, a spot emerges much faster than it decays.
+const growing_part_of_life = 0.2
+
+pub fn SpotActivity.lifetimes(self) -> Range {
+  Range { low: 0.5 * @lifetime, high: 1.5 * @lifetime }
+}
+
+// Returns the random spots that are alive at some time in the span.
+pub fn SpotActivity.spots_during(self, seed: u64, span: Interval) -> List<Spot> {
+  if @count == 0.0 { return [] }
+
+  births = Arrivals {
+    seed,
+    stream: :spots,
+    per_day: @count / @lifetime,
+    cell_days: @lifetime / 4.0,
+  }
+
+  // An even spread in the sine of the latitude is an even spread over the belt's area.
+  heights = Range { low: @latitude.low.to_radians().sin(), high: @latitude.high.to_radians().sin() }
+
+  var spots = List<Spot>()
+  births.each(Interval { ..span, start: span.start - @lifetimes().high }, (birth, edit rng) => {
+    lifetime = @lifetimes().draw_evenly(edit rng)
+    hemisphere = if rng.float() < 0.5 { 1.0 } else { -1.0 }
+    spot = Spot {
+      life: Interval { start: birth, end: birth + lifetime },
+      peak_time: birth + growing_part_of_life * lifetime,
+      latitude: hemisphere * heights.draw_evenly(edit rng).asin().to_degrees(),
+      longitude: 360.0 * rng.float() - 180.0,
+      radius: @radius.draw_by_ratio(edit rng),
+    }
+
+    if spot.life.overlaps(span) { spots.push(spot) }
+  })
+
+  spots
+}
