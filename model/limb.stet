@@ -13,4 +13,11 @@ pub fn LimbDarkening.brightness(self, mu: F64) -> F64 {
   (1.0 - @linear * slant - @quadratic * slant * slant) / @unscaled_total()
 }
 
+// The light from a unit of the star's curved surface is mu times the brightness. Returns its
+// coefficients of mu, mu^2 and mu^3.
+pub fn LimbDarkening.surface_cubic(self) -> (F64, F64, F64) {
+  scale = 1.0 / @unscaled_total()
+  (scale * (1.0 - @linear - @quadratic), scale * (@linear + 2.0 * @quadratic), -scale * @quadratic)
+}
+
 fn LimbDarkening.unscaled_total(self) -> F64 { pi * (1.0 - @linear / 3.0 - @quadratic / 6.0) }
