@@ -1,0 +1,96 @@
+// The spotted face of the star at one instant.
+
+import ./calculus { each_step, integrate_rounded, split_at }
+import ./interval { Interval, times_counted }
+import ./limb { LimbDarkening }
+import ./patch { Patch }
+import ./ring { Arc, uncovered }
+import ./rotation { Parallel, Rotation, Tilt }
+import ./silhouette { light_tolerance }
+import ./spots { Spot }
+
+pub data Star {
+  limb: LimbDarkening,
+  rotation: Rotation,
+  // A spot's brightness, as a part of the clear surface's. 0 is black.
+  spot_contrast: F64 = 0.0,
+}
+
+pub type Face { star: Star, tilt: Tilt, patches: List<Patch> }
+
+// Where spots overlap, the one that's earlier in the list is charged for the patch.
+pub fn Face.new(star: Star, spots: [Spot], time: F64) -> Face {
+  Face {
+    star,
+    tilt: star.rotation.tilt(),
+    patches: spots.map(spot => Patch(spot, star.rotation, time)),
+  }
+}
+
+// Returns the part of the star's light that one of the spots takes away.
+pub fn Face.spot_loss(self, at: Size) -> F64 {
+  if not @patches[at].may_be_visible() { return 0.0 }
+  @loss_within(at, @patches[at].latitudes(), parallel => [parallel.far_side()])
+}
+
+// Returns the parts of a circle of latitude whose light this patch is the one to take.
+fn darkened_parts(
+  patch: Patch,
+  earlier: [Patch],
+  parallel: Parallel,
+  take left_out: List<Arc>,
+) -> List<Interval> {
+  // **Darkened once.** A point is counted once if this patch covers it, no earlier one does, and it
+  // isn't left out. Otherwise it isn't counted at all.
+  claim every angle: F64 {
+    times_counted(result, angle) == Int(
+      patch.arc(parallel).angles().has(angle)
+        and not earlier.any(other => other.arc(parallel).covers(angle))
+        and not left_out.any(arc => arc.covers(angle))
+    )
+  }
+
+  uncovered(patch.arc(parallel), left_out + earlier.map(other => other.arc(parallel)))
+}
+
+// Shear can wind a spot into a thin spiral, which an integral would miss parts of if it took too
+// many latitudes at once. This is how far a spot may slide across those, in radians.
+const max_slide = 0.5
+
+// Likewise, a sliver of one spot may stick out from another, between an integral's points. Steps of
+// no more than this many radians keep what can be missed to a few millionths of the star's light.
+const overlap_step = 0.08
+
+// Returns what one of the spots takes away at these latitudes, apart from the arcs that are left
+// out, which have to include the far side.
+fn Face.loss_within(
+  self,
+  at: Size,
+  latitudes: Interval,
+  left_out: fn(Parallel) -> List<Arc>,
+) -> F64 {
+  patch = @patches[at]
+  earlier = @patches[..at].filter(other => other.may_touch(patch))
+
+  var abrupt: List<F64> = [@tilt.polar_latitude(), -@tilt.polar_latitude()], lag = patch.lag.abs()
+  abrupt.extend(patch.abrupt_latitudes())
+  for other in earlier {
+    abrupt.extend(other.abrupt_latitudes())
+    lag = max(lag, other.lag.abs())
+  }
+
+  longest = min(max_slide / lag, if earlier.is_empty() { F64.infinity() } else { overlap_step })
+  var light = 0.0
+  for band in split_at(latitudes, abrupt) {
+    each_step(band, longest, step => {
+      light += integrate_rounded(step, light_tolerance, latitude => {
+        parallel = @tilt.parallel(latitude)
+        darkened_parts(patch, earlier, parallel, left_out(parallel))
+          .sum(part => parallel.light(@star.limb, part))
+      })
+    })
+  }
+
+  // A sliver on the very edge can round to just below 0.
+  (1.0 - @star.spot_contrast) * max(light, 0.0)
+}

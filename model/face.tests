@@ -1,0 +1,98 @@
+import math { pi }
+import ./plain { brightness_at, sum_over_disk }
+
+const even = LimbDarkening { linear: 0.0, quadratic: 0.0 }
+const sunlike = LimbDarkening { linear: 0.4, quadratic: 0.26 }
+const rigid = Star { limb: even, rotation: Rotation { period: 10.0 } }
+
+// It's at its peak at time 0, and 20 days old.
+fn spot_at(latitude: F64, longitude: F64, radius: F64) -> Spot {
+  Spot { life: Interval { start: -20.0, end: 40.0 }, peak_time: 0.0, latitude, longitude, radius }
+}
+
+fn total_loss(star: Star, spots: [Spot], time: F64) -> F64 {
+  face = Face(star, spots, time)
+  List.filled_by(spots.size, at => face.spot_loss(at)).sum()
+}
+
+test "a round spot takes its foreshortened area" {
+  (latitude, longitude, radius) = (each(0.0, -35.0), each(0.0, 50.0), each(0.1, 5.0, 25.0))
+  mu = latitude.to_radians().cos() * longitude.to_radians().cos()
+  loss =
+    total_loss(Star { ..rigid, spot_contrast: 0.3 }, [spot_at(latitude, longitude, radius)], 0.0)
+  expect loss.is_near(0.7 * radius.to_radians().sin().powi(2) * mu, 1e-10)
+}
+
+test "a spot on the far side takes nothing, and comes round again smaller" {
+  spots = [spot_at(0.0, 0.0, 1.0)]
+  expect total_loss(rigid, spots, 5.0) == 0.0
+  expect (total_loss(rigid, spots, 10.0) / total_loss(rigid, spots, 0.0)).is_near(0.75, 1e-4)
+}
+
+test "a spot may cover a pole, or half the star" {
+  pole_on = Star { ..rigid, rotation: Rotation { period: 10.0, inclination: 0.0, shear: 0.2 } }
+  expect total_loss(pole_on, [spot_at(90.0, 0.0, 30.0)], 0.0).is_near(0.25, 1e-9)
+  expect total_loss(rigid, [spot_at(0.0, 0.0, 90.0)], 0.0).is_near(1.0, 1e-8)
+  expect total_loss(rigid, [spot_at(0.0, 90.0, 90.0)], 0.0).is_near(0.5, 1e-8)
+}
+
+test "a patch in two spots is darkened only once" {
+  (large, small) = (spot_at(20.0, 170.0, 20.0), spot_at(25.0, -175.0, 3.0))
+  alone = total_loss(rigid, [large], 5.0)
+  expect alone > 0.05
+  expect total_loss(rigid, [large, small, large], 5.0).is_near(alone, 1e-9)
+  expect total_loss(rigid, [small, large], 5.0).is_near(alone, 1e-9)
+}
+
+test "shear stretches a spot without changing its area" {
+  spots = [spot_at(40.0, 0.0, 15.0)]
+  sheared = Rotation { period: 0.5, shear: 0.3 }
+
+  // From above the pole, sliding along the latitudes can't be seen.
+  from_above =
+    total_loss(Star { ..rigid, rotation: Rotation { ..sheared, inclination: 0.0 } }, spots, 0.0)
+  expect from_above.is_near(15.0.to_radians().sin().powi(2) * 40.0.to_radians().sin(), 1e-8)
+
+  // From the side, it's been wound into a belt, which looks the same half a turn later.
+  side = Star { ..rigid, rotation: sheared }
+  half_turn = pi / sheared.rate(40.0.to_radians())
+  expect (total_loss(side, spots, half_turn) / total_loss(side, spots, 0.0)).is_near(1.0, 0.1)
+}
+
+type Tens = Int where -9 <= it <= 9
+type Places = List<(Tens, Tens, Tens)> where it.size <= 4
+
+fn spots_at(places: Places) -> List<Spot> {
+  places.map(
+    ((north, east, size)) => spot_at(F64(north) * 10.0, F64(east) * 20.0, F64(size + 10) * 2.5)
+  )
+}
+
+fn star_with(tilt: Tens, shear: Tens) -> Star {
+  rotation = Rotation { period: 10.0, inclination: F64(tilt + 9) * 10.0, shear: F64(shear) / 10.0 }
+  Star { limb: sunlike, rotation, spot_contrast: 0.25 }
+}
+
+test "spots take what a plain picture says" (places: Places, tilt: Tens, shear: Tens, day: Tens) {
+  (star, spots, time) = (star_with(tilt, shear), spots_at(places), F64(day) * 2.5)
+  left = sum_over_disk(0.0, 0.0, 1.0, 30_000, (x, y) => brightness_at(star, spots, time, x, y))
+
+  // The margin is for the picture's coarse points.
+  expect total_loss(star, spots, time).is_near(1.0 - left, 1e-3)
+}
+
+test "the light that's lost doesn't depend on which spot is charged" (
+  places: Places,
+  tilt: Tens,
+  shear: Tens,
+) {
+  (star, spots) = (star_with(tilt, shear), spots_at(places))
+
+  // The margin is for slivers that are thinner than an integral's points. See `overlap_step`.
+  expect total_loss(star, spots, 1.0).is_near(total_loss(star, spots.reversed(), 1.0), 1e-5)
+}
+
+test "a sliver that sticks out from a large spot is found" {
+  (star, spots) = (star_with(-7, 1), spots_at([(1, 0, 1), (0, 1, 8), (2, 1, 2)]))
+  expect total_loss(star, spots, 1.0).is_near(total_loss(star, spots.reversed(), 1.0), 1e-6)
+}
