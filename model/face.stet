@@ -6,7 +6,8 @@ import ./limb { LimbDarkening }
 import ./patch { Patch }
 import ./ring { Arc, uncovered }
 import ./rotation { Parallel, Rotation, Tilt }
-import ./silhouette { light_tolerance }
+import ./shadow { Shadow, hidden_latitudes }
+import ./silhouette { Silhouette, hidden_light, light_tolerance }
 import ./spots { Spot }
 
 pub data Star {
@@ -30,7 +31,37 @@ pub fn Face.new(star: Star, spots: [Spot], time: F64) -> Face {
 // Returns the part of the star's light that one of the spots takes away.
 pub fn Face.spot_loss(self, at: Size) -> F64 {
   if not @patches[at].may_be_visible() { return 0.0 }
-  @loss_within(at, @patches[at].latitudes(), parallel => [parallel.far_side()])
+  @loss_within(at, @patches[at].latitudes(), [], parallel => [parallel.far_side()])
+}
+
+// Returns the part of the star's light that a body hides, apart from what the nearer ones do. Light
+// that a spot has already taken isn't there to be hidden, so the dip is shallower over one.
+pub fn Face.hidden_light(self, body: Silhouette, nearer: [Silhouette]) -> F64 {
+  // The two are added up along different rings, so over a black spot they don't cancel exactly.
+  max(hidden_light(@star.limb, body, nearer) - @spot_loss_behind(body, nearer), 0.0)
+}
+
+fn Face.spot_loss_behind(self, body: Silhouette, nearer: [Silhouette]) -> F64 {
+  if not @patches.any(patch => patch.may_be_behind(body)) { return 0.0 }
+  latitudes = hidden_latitudes(body, @tilt) else return 0.0
+
+  touching = nearer.filter(other => other.touches(body))
+  edges = touching
+    .filter_map(other => hidden_latitudes(other, @tilt))
+    .flat_map(theirs => [theirs.start, theirs.end])
+
+  var loss = 0.0
+  for at, patch in @patches {
+    if not (patch.may_be_behind(body) and patch.latitudes().overlaps(latitudes)) { continue }
+    loss += @loss_within(at, patch.latitudes().shared_with(latitudes), edges, parallel => {
+      var left_out = Shadow(body, parallel).outside
+      left_out.push(parallel.far_side())
+      for other in touching { left_out.append(Shadow(other, parallel).inside) }
+      left_out
+    })
+  }
+
+  loss
 }
 
 // Returns the parts of a circle of latitude whose light this patch is the one to take.
@@ -62,17 +93,19 @@ const max_slide = 0.5
 const overlap_step = 0.08
 
 // Returns what one of the spots takes away at these latitudes, apart from the arcs that are left
-// out, which have to include the far side.
+// out, which have to include the far side. `edges` are latitudes where those begin or end.
 fn Face.loss_within(
   self,
   at: Size,
   latitudes: Interval,
+  edges: [F64],
   left_out: fn(Parallel) -> List<Arc>,
 ) -> F64 {
   patch = @patches[at]
   earlier = @patches[..at].filter(other => other.may_touch(patch))
 
   var abrupt: List<F64> = [@tilt.polar_latitude(), -@tilt.polar_latitude()], lag = patch.lag.abs()
+  abrupt.extend(edges)
   abrupt.extend(patch.abrupt_latitudes())
   for other in earlier {
     abrupt.extend(other.abrupt_latitudes())

@@ -96,3 +96,63 @@ test "a sliver that sticks out from a large spot is found" {
   (star, spots) = (star_with(-7, 1), spots_at([(1, 0, 1), (0, 1, 8), (2, 1, 2)]))
   expect total_loss(star, spots, 1.0).is_near(total_loss(star, spots.reversed(), 1.0), 1e-6)
 }
+
+fn disk(x: F64, y: F64, radius: F64) -> Silhouette { Silhouette { x, y, z: 9.0, radius } }
+
+test "a planet inside a spot hides only the light that the spot has left" {
+  contrast = each(0.0, 0.3)
+  face = Face(
+    Star { ..rigid, spot_contrast: contrast },
+    [spot_at(0.0, 0.0, 30.0), spot_at(5.0, 5.0, 6.0)],
+    0.0,
+  )
+  expect face.hidden_light(disk(0.1, 0.15, 0.1), []).is_near(0.01 * contrast, 1e-8)
+
+  // A small planet in front of it takes its own part of that.
+  small = disk(0.12, 0.161, 0.004)
+  expect face.hidden_light(disk(0.1, 0.15, 0.1), [small])
+    .is_near((0.01 - 0.000016) * contrast, 1e-7)
+}
+
+test "a spot that's wholly behind a planet is darkened only once" {
+  face = Face(rigid, [spot_at(0.0, 0.0, 3.0)], 0.0)
+  expect (face.spot_loss(0) + face.hidden_light(disk(0.02, 0.0, 0.1), [])).is_near(0.01, 1e-9)
+}
+
+test "a spot on the far side makes no difference to a planet" {
+  face = Face(rigid, [spot_at(0.0, 120.0, 29.0)], 0.0)
+  expect face.hidden_light(disk(0.85, 0.0, 0.1), []).is_near(0.01, 1e-9)
+}
+
+test "a planet hides what a plain picture says" (
+  places: Places,
+  tilt: Tens,
+  shear: Tens,
+  x: Tens,
+  y: Tens,
+  aside: Tens,
+) {
+  (star, spots) = (star_with(tilt, shear), spots_at(places))
+  body = disk(F64(x) / 9.0, F64(y) / 9.0, 0.1)
+  nearer = disk(body.x + F64(aside) / 50.0, body.y + 0.03, 0.05)
+  expected = sum_over_disk(body.x, body.y, body.radius, 20_000, (at_x, at_y) => {
+    if (at_x - nearer.x).hypot(at_y - nearer.y) < 0.05 {
+      0.0
+    } else {
+      brightness_at(star, spots, 3.0, at_x, at_y)
+    }
+  })
+
+  // The margin is for the picture's coarse points.
+  expect Face(star, spots, 3.0).hidden_light(body, [nearer]).is_near(expected, 2e-5)
+}
+
+test "a body that covers the star leaves no light, however spotted it is" (
+  places: Places,
+  tilt: Tens,
+  shear: Tens,
+) {
+  (star, spots) = (star_with(tilt, shear), spots_at(places))
+  hidden = Face(star, spots, 0.0).hidden_light(disk(0.2, 0.1, 2.0), [])
+  expect (hidden + total_loss(star, spots, 0.0)).is_near(1.0, 1e-5)
+}

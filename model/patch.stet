@@ -5,6 +5,7 @@ import vectors { Vec3 }
 import ./interval { Interval }
 import ./ring { Arc, half_width_above, wrap_angle }
 import ./rotation { Parallel, Rotation }
+import ./silhouette { Silhouette }
 import ./spots { Spot }
 
 // A round cap, with each of its latitudes slid sideways.
@@ -73,11 +74,15 @@ pub fn Patch.arc(self, parallel: Parallel) -> Arc {
   }
 }
 
-// These two are only for skipping work, so they may say yes when the truth is no.
+// These three are only for skipping work, so they may say yes when the truth is no.
 
 pub fn Patch.may_be_visible(self) -> Bool { @center.z > -@reach }
 
 pub fn Patch.may_touch(self, other: Patch) -> Bool {
   @latitudes().overlaps(other.latitudes())
     and (@center - other.center).length() < @reach + other.reach
+}
+
+pub fn Patch.may_be_behind(self, body: Silhouette) -> Bool {
+  @may_be_visible() and body.distance_to(@center.x, @center.y) < body.radius + @reach
 }

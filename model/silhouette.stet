@@ -16,6 +16,10 @@ pub fn Silhouette.distance_to(self, x: F64, y: F64) -> F64 {
   ((@x - x) * (@x - x) + (@y - y) * (@y - y)).sqrt()
 }
 
+pub fn Silhouette.touches(self, other: Silhouette) -> Bool {
+  @distance_to(other.x, other.y) < @radius + other.radius
+}
+
 // A silhouette in polar coordinates.
 data Polar { distance: F64, direction: F64, radius: F64 }
 
@@ -77,7 +81,7 @@ pub fn hidden_light(limb: LimbDarkening, body: Silhouette, nearer: [Silhouette])
 
   if rings.start >= rings.end { return 0.0 }
 
-  touching = nearer.filter(other => other.distance_to(body.x, body.y) < other.radius + body.radius)
+  touching = nearer.filter(other => other.touches(body))
   others = touching.map(other => other.polar())
   bands = split_at(rings, abrupt_rings(touching + [body]))
   bands.sum(band => integrate_rounded(band, light_tolerance, ring => {

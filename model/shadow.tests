@@ -1,0 +1,48 @@
+import ./rotation { Rotation }
+
+fn tilted(inclination: F64) -> Tilt { Rotation { period: 1.0, inclination }.tilt() }
+
+fn disk(x: F64, y: F64, radius: F64) -> Silhouette { Silhouette { x, y, z: 9.0, radius } }
+
+type Tenths = Int where -9 <= it <= 9
+
+test "a point is in the shadow just when it lines up with the body" (
+  x: Tenths,
+  y: Tenths,
+  size: Tenths,
+  tilt: Tenths,
+  north: Tenths,
+) {
+  body = disk(F64(x) / 10.0, F64(y) / 10.0, F64(size + 10) / 20.0)
+  parallel = tilted(F64(tilt + 9) * 10.0).parallel(F64(north) * pi / 18.0)
+  shadow = Shadow(body, parallel)
+
+  for step in 0..100 {
+    longitude = F64(step) / 16.0 - 3.1
+    point = parallel.point(longitude)
+    excess = body.distance_to(point.x, point.y) - body.radius
+    is_inside = shadow.inside.any(arc => arc.angles().has(longitude))
+    expect is_inside == (excess < 0.0) or excess.abs() < 1e-9
+    expect is_inside != shadow.outside.any(arc => arc.angles().has(longitude))
+  }
+}
+
+test "a very thin arc is found" {
+  shadow = Shadow(disk(0.0, 0.000999999, 0.001), tilted(90.0).parallel(0.0))
+  expect shadow.inside.size == 2 + 1  // The far side's is cut in two by the seam.
+  expect shadow.inside.sum(arc => arc.half_width).is_near(2.0 * 2e-12.sqrt(), 1e-8)
+}
+
+test "the hidden latitudes reach the body's edges, or a pole" {
+  side = hidden_latitudes(disk(0.3, 0.4, 0.1), tilted(90.0)) else panic("it's on the star")
+  expect side.start.is_near(0.3.asin(), 1e-6) and side.end.is_near(0.5.asin(), 1e-6)
+
+  above = hidden_latitudes(disk(0.0, 0.0, 0.1), tilted(0.0)) else panic("it's on the star")
+  expect above.start.is_near(0.1.acos(), 1e-6) and above.end.is_near(pi / 2.0, 1e-6)
+
+  expect hidden_latitudes(disk(1.2, 0.0, 0.1), tilted(90.0)) is none
+}
+
+test "a circle that only touches the body at its seam is outside it" {
+  expect Shadow(disk(0.0, -0.9, 0.9), tilted(100.0).parallel(pi / 18.0)).inside.is_empty()
+}
