@@ -6,6 +6,7 @@ import ./model/history { history_during }
 import ./model/interval { Interval }
 import ./model/photometry { Photometer, Share }
 import ./model/setup { Exposure, Setup }
+import ./model/spots { Spot }
 
 // A star, its planets and its whole history. Nothing changes it once it's made, so several threads
 // may observe it at once.
@@ -22,6 +23,7 @@ pub data Sample {
 // What really happened. The events are those that overlap the time from the schedule's earliest
 // start to its latest end, gaps included, in order of their starts.
 pub data Truth {
+  spots: List<Spot>,
   crossings: List<Crossing>,
   // For each sample, a share for every cause that changed it. Its flux is 1 plus those.
   shares: List<List<Share>>,
@@ -58,7 +60,7 @@ export fn System.observe(self, schedule: [Exposure]) -> Observation fails Proble
   check_schedule(schedule)
   times = schedule.map(exposure => exposure.time)
   span = span_of(times)
-    else return Observation { samples: [], truth: Truth { crossings: [], shares: [] } }
+    else return Observation { samples: [], truth: Truth { spots: [], crossings: [], shares: [] } }
 
   history = history_during(@setup, span)
   photometer = Photometer(@setup, history)
@@ -70,7 +72,11 @@ export fn System.observe(self, schedule: [Exposure]) -> Observation fails Proble
 
   Observation {
     samples,
-    truth: Truth { crossings: mark_observed(history.crossings, times), shares },
+    truth: Truth {
+      spots: history.spots,
+      crossings: mark_observed(history.crossings, times),
+      shares,
+    },
   }
 }
 

@@ -1,7 +1,15 @@
+import ./model/chance { Range }
+import ./model/face { Star }
 import ./model/limb { LimbDarkening }
 import ./model/orbit { Orbit, Planet }
+import ./model/rotation { Rotation }
+import ./model/spots { SpotActivity }
 
-const even = LimbDarkening { linear: 0.0, quadratic: 0.0 }
+const even = Star {
+  limb: LimbDarkening { linear: 0.0, quadratic: 0.0 },
+  rotation: Rotation { period: 10.0 },
+  spot_contrast: 0.25,
+}
 
 // It hides 1% of an evenly lit star, for 0.07 days on each side of days 1, 5, 9 and so on.
 const jupiter = Planet {
@@ -9,7 +17,7 @@ const jupiter = Planet {
   orbit: Orbit { period: 4.0, transit_time: 1.0, semi_major_axis: 10.0 },
 }
 
-const plain = Setup { limb: even, planets: [jupiter] }
+const plain = Setup { star: even, planets: [jupiter] }
 
 fn exposure(start: F64, end: F64) -> Exposure { Exposure { time: Interval { start, end } } }
 
@@ -37,6 +45,35 @@ test "a patch hidden by two planets is darkened only once" {
 
   seen = System(Setup { ..plain, planets: [jupiter, outer] }).observe([around(1.0)])
   expect seen.samples[0].flux.is_near(0.99, 1e-8) and seen.truth.shares[0].size == 2
+}
+
+// It faces the observer on day 1, and hardly changes for weeks.
+const steady_spot = Spot {
+  life: Interval { start: -1e6, end: 1e6 },
+  peak_time: 1.0,
+  latitude: 0.0,
+  longitude: 0.0,
+  radius: 10.0,
+}
+
+test "a spot dims the star once a turn, and makes a bump in a transit" {
+  seen = System(Setup { ..plain, placed_spots: [steady_spot] })
+    .observe([around(1.0), around(6.0), around(11.0)])
+  spot_loss = 0.75 * 10.0.to_radians().sin().powi(2)
+
+  expect seen.truth.shares[0].map(share => share.cause) == [:spot(0), :crossing(0)]
+  expect seen.samples[0].flux.is_near(1.0 - spot_loss - 0.25 * 0.01, 1e-8)
+  expect seen.samples[1].flux == 1.0
+  expect seen.samples[2].flux.is_near(1.0 - spot_loss, 1e-6)
+}
+
+test "a spot whose whole life is inside an exposure still dims it" {
+  brief = Spot { ..steady_spot, life: Interval { start: 0.9999, end: 1.0003 }, radius: 1.0 }
+  seen = System(Setup { star: even, placed_spots: [brief] }).observe([exposure(0.0, 2.0)])
+  expect (1.0 - seen.samples[0].flux).is_near(
+    0.75 * 1.0.to_radians().sin().powi(2) * 0.0002 / 2.0,
+    1e-11,
+  )
 }
 
 test "an empty schedule sees nothing" {
@@ -69,15 +106,53 @@ test "an impossible planet is refused by name" {
 
 test "the disk has to dim toward its edge, and no further than black" {
   (linear, quadratic, field) = each(
-    (-0.1, 0.0, "limb.linear"),
-    (0.4, -0.3, "limb.quadratic"),
-    (0.7, 0.4, "limb.quadratic"),
+    (-0.1, 0.0, "star.limb.linear"),
+    (0.4, -0.3, "star.limb.quadratic"),
+    (0.7, 0.4, "star.limb.quadratic"),
     (0.9, 0.1, "nothing"),
   )
-  expect refusal(Setup { limb: LimbDarkening { linear, quadratic } }) == field
+  expect refusal(Setup { star: Star { ..even, limb: LimbDarkening { linear, quadratic } } })
+    == field
 }
 
 test "an exposure has to have a length" {
   end = each(2.0, 1.0, F64.nan(), 2e7)
   expect refusal(plain, [around(1.0), exposure(2.0, end)]) == "schedule[1].time.end"
+}
+
+test "an impossible spot is refused by name" {
+  (bad, field) = each(
+    (Spot { ..steady_spot, life: Interval { start: 1.0, end: 1.0 } }, "life.end"),
+    (Spot { ..steady_spot, peak_time: 2e6 }, "peak_time"),
+    (Spot { ..steady_spot, latitude: 91.0 }, "latitude"),
+    (Spot { ..steady_spot, longitude: F64.nan() }, "longitude"),
+    (Spot { ..steady_spot, radius: 0.0 }, "radius"),
+  )
+
+  expect refusal(Setup { ..plain, placed_spots: [bad] }) == "placed_spots[0].{field}"
+}
+
+const spotty = SpotActivity {
+  count: 6.0,
+  lifetime: 5.0,
+  radius: Range { low: 3.0, high: 15.0 },
+  latitude: Range { low: 0.0, high: 30.0 },
+}
+
+test "impossible spot activity is refused by name" {
+  (bad, field) = each(
+    (SpotActivity { ..spotty, count: -1.0 }, "count"),
+    (SpotActivity { ..spotty, lifetime: 0.0 }, "lifetime"),
+    (SpotActivity { ..spotty, radius: Range { low: 5.0, high: 4.0 } }, "radius.high"),
+    (SpotActivity { ..spotty, latitude: Range { low: -5.0, high: 4.0 } }, "latitude.low"),
+  )
+
+  expect refusal(Setup { ..plain, spot_activity: bad }) == "spot_activity.{field}"
+}
+
+test "a spot that shear would wind up without end is refused" {
+  star = Star { ..even, rotation: Rotation { period: 10.0, shear: -0.2 } }
+  expect refusal(Setup { star, placed_spots: [steady_spot] }) == "placed_spots[0].life"
+  expect refusal(Setup { star, spot_activity: SpotActivity { ..spotty, lifetime: 1e5 } })
+    == "spot_activity.lifetime"
 }

@@ -1,8 +1,13 @@
 // Refuses impossible input. All the ranges are here, and each of them also keeps out NaN.
 
+import ./chance { Range }
+import ./face { Star }
+import ./interval { Interval }
 import ./limb { LimbDarkening }
 import ./orbit { Planet }
+import ./rotation { Rotation }
 import ./setup { Exposure, Setup }
+import ./spots { Spot, SpotActivity }
 
 // Why some input was refused, such as "planets[1].orbit.period" and "must be from 0.001 to
 // 10000000".
@@ -26,6 +31,19 @@ fn check_angle(field: Str, degrees: F64) fails Problem {
   check_range(field, degrees, -360.0, 360.0)
 }
 
+fn check_interval(time: Interval) fails Problem {
+  check_time("start", time.start)
+  check_time("end", time.end)
+  if time.length() < 1e-9 {
+    fail Problem { field: "end", reason: "must be at least 1e-9 days after the start" }
+  }
+}
+
+fn check_bounds(range: Range, low: F64, high: F64) fails Problem {
+  check_range("low", range.low, low, high)
+  check_range("high", range.high, range.low, high)
+}
+
 // Runs the checks of a part of the input, and names that part in a refusal.
 fn check_part(name: Str, check: fn() fails Problem) fails Problem {
   check() catch problem { fail Problem { ..problem, field: "{name}.{problem.field}" } }
@@ -47,6 +65,43 @@ fn check_limb(limb: LimbDarkening) fails Problem {
   check_range("quadratic", limb.quadratic, -limb.linear / 2.0, 1.0 - limb.linear + F64.epsilon())
 }
 
+fn check_star(star: Star) fails Problem {
+  check_part("limb", () => check_limb(star.limb))
+  check_range("rotation.period", star.rotation.period, 1e-3, max_days)
+  check_range("rotation.inclination", star.rotation.inclination, 0.0, 180.0)
+  check_range("rotation.shear", star.rotation.shear, -1.0, 1.0)
+  check_range("spot_contrast", star.spot_contrast, 0.0, 1.0)
+}
+
+// The work of following a spot grows with how far shear has wound it up. On the Sun, the equator
+// doesn't gain even one lap on the poles in a spot's life.
+const max_laps = 1000.0
+
+fn check_winding(field: Str, lifetime: F64, rotation: Rotation) fails Problem {
+  if lifetime * rotation.shear.abs() / rotation.period > max_laps {
+    fail Problem { field, reason: "lets the equator lap the poles more than {max_laps} times" }
+  }
+}
+
+fn check_spot(spot: Spot, rotation: Rotation) fails Problem {
+  check_part("life", () => check_interval(spot.life))
+  check_winding("life", spot.life.length(), rotation)
+  check_range("peak_time", spot.peak_time, spot.life.start, spot.life.end)
+  check_range("latitude", spot.latitude, -90.0, 90.0)
+  check_angle("longitude", spot.longitude)
+  check_range("radius", spot.radius, 0.01, 90.0)
+}
+
+fn check_spot_activity(activity: SpotActivity, rotation: Rotation) fails Problem {
+  check_range("count", activity.count, 0.0, 1000.0)
+  if activity.count == 0.0 { return }
+
+  check_range("lifetime", activity.lifetime, 1e-3, max_days)
+  check_winding("lifetime", activity.lifetimes().high, rotation)
+  check_part("radius", () => check_bounds(activity.radius, 0.01, 90.0))
+  check_part("latitude", () => check_bounds(activity.latitude, 0.0, 90.0))
+}
+
 fn check_planet(planet: Planet) fails Problem {
   orbit = planet.orbit
   check_range("radius", planet.radius, 1e-3, 1e3)
@@ -64,16 +119,15 @@ fn check_planet(planet: Planet) fails Problem {
 }
 
 pub fn check_setup(setup: Setup) fails Problem {
-  check_part("limb", () => check_limb(setup.limb))
+  rotation = setup.star.rotation
+  check_part("star", () => check_star(setup.star))
+  check_part("spot_activity", () => check_spot_activity(setup.spot_activity, rotation))
+  check_each("placed_spots", setup.placed_spots, spot => check_spot(spot, rotation))
   check_each("planets", setup.planets, check_planet)
 }
 
 fn check_exposure(exposure: Exposure) fails Problem {
-  check_time("time.start", exposure.time.start)
-  check_time("time.end", exposure.time.end)
-  if exposure.time.length() < 1e-9 {
-    fail Problem { field: "time.end", reason: "must be at least 1e-9 days after the start" }
-  }
+  check_part("time", () => check_interval(exposure.time))
 }
 
 pub fn check_schedule(schedule: [Exposure]) fails Problem {

@@ -1,25 +1,37 @@
 // Works out what each event does to the light of one exposure.
 
+import ./calculus { each_point, split_at }
+import ./face { Face }
 import ./history { History }
 import ./interval { Interval }
 import ./setup { Exposure, Setup }
-import ./silhouette { hidden_light }
+import ./spots { Spot }
 import ./timeline { Timeline }
-import ./transit { Transit, mean_hidden }
+import ./transit { Transit, total_hidden }
 
 // Each number is a position in the truth's list of that kind of event.
-pub type Cause = | crossing(Int)
+pub type Cause =
+  // What the spot takes, whether or not a planet is in front of it.
+  | spot(Int)
+  // What the crossing hides of the light that the spots have left.
+  | crossing(Int)
 
 // What one cause adds to a sample's flux. It's negative if the cause takes light away.
 pub data Share { cause: Cause, change: F64 }
 
 // A history, made ready for many exposures.
-pub type Photometer { setup: read Setup, history: read History, crossings: Timeline }
+pub type Photometer {
+  setup: read Setup,
+  history: read History,
+  spots: Timeline,
+  crossings: Timeline,
+}
 
 pub fn Photometer.new(setup: Setup, history: History) -> Photometer {
   Photometer {
     setup,
     history,
+    spots: Timeline(history.spots.map(spot => spot.life)),
     crossings: Timeline(history.crossings.map(crossing => crossing.time)),
   }
 }
@@ -27,27 +39,72 @@ pub fn Photometer.new(setup: Setup, history: History) -> Photometer {
 // Returns a share for each cause that changes the exposure's light. Only the events that overlap it
 // are looked at, so the answer doesn't depend on what else the history has.
 pub fn Photometer.shares(self, exposure: Exposure) -> List<Share> {
-  var shares = @transit_shares(exposure.time)
-  shares.retain(share => share.change != 0.0)
-  shares
-}
+  time = exposure.time
+  spot_positions = @spots.overlapping(time)
+  spots = spot_positions.map(at => @history.spots[at])
 
-fn Photometer.transit_shares(self, exposure: Interval) -> List<Share> {
-  positions = @crossings.overlapping(exposure)
-  transits = positions.map(at => {
+  var transit_positions = List<Int>(), transits = List<Transit>()
+  for at in @crossings.overlapping(time) {
     crossing = @history.crossings[at]
     :transit(planet) = crossing.kind
-    Transit { planet: @setup.planets[planet], time: crossing.time }
-  })
+    transit_positions.push(at)
+    transits.push(Transit { planet: @setup.planets[planet], time: crossing.time })
+  }
 
-  hidden = mean_hidden(
-    transits,
-    exposure,
-    F64.infinity(),
-    (_, body, nearer) => hidden_light(@setup.limb, body, nearer),
-  )
-  List.filled_by(positions.size, at => Share {
-    cause: :crossing(positions[at]),
-    change: -hidden[at],
-  })
+  var shares = List<Share>()
+  for at, loss in @spot_losses(spots, time) {
+    shares.push(Share { cause: :spot(spot_positions[at]), change: -loss / time.length() })
+  }
+
+  for at, loss in @transit_losses(transits, spots, time) {
+    shares.push(Share { cause: :crossing(transit_positions[at]), change: -loss / time.length() })
+  }
+
+  shares.filter(share => share.change != 0.0)
+}
+
+// The losses below are totals over the time, in days of the star's full light.
+
+// Cuts a time wherever a spot's growth changes, so that no spot can slip between two steps.
+fn split_at_turning_points(time: Interval, spots: [Spot]) -> List<Interval> {
+  split_at(time, spots.flat_map(spot => spot.turning_points()))
+}
+
+fn Photometer.spot_losses(self, spots: [Spot], time: Interval) -> List<F64> {
+  if spots.is_empty() { return [] }
+
+  star = @setup.star
+  var losses = List.filled(spots.size, 0.0)
+  for part in split_at_turning_points(time, spots) {
+    each_point(part, star.rotation.step(), (instant, weight) => {
+      face = Face(star, spots, instant)
+      for at in 0..spots.size { losses[at] += weight * face.spot_loss(at) }
+    })
+  }
+
+  losses
+}
+
+fn Photometer.transit_losses(
+  self,
+  transits: [Transit],
+  spots: [Spot],
+  time: Interval,
+) -> List<F64> {
+  if transits.is_empty() { return [] }
+
+  star = @setup.star
+  step = if spots.is_empty() { F64.infinity() } else { star.rotation.step() }
+  var losses = List.filled(transits.size, 0.0)
+  for part in split_at_turning_points(time, spots) {
+    hidden = total_hidden(
+      transits,
+      part,
+      step,
+      (instant, body, nearer) => Face(star, spots, instant).hidden_light(body, nearer),
+    )
+    for at in 0..transits.size { losses[at] += hidden[at] }
+  }
+
+  losses
 }

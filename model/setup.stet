@@ -1,12 +1,21 @@
 // What the caller supplies. Times are in days, on any scale, such as Julian dates. Angles are in
 // degrees.
 
+import ./face { Star }
 import ./interval { Interval }
-import ./limb { LimbDarkening }
 import ./orbit { Planet }
+import ./spots { Spot, SpotActivity }
 
 // Everything that decides a system's history.
-pub data Setup { limb: LimbDarkening, planets: List<Planet> = [] }
+pub data Setup {
+  // Decides the random spots and flares.
+  seed: u64 = 0,
+  star: Star,
+  spot_activity: SpotActivity = SpotActivity {},
+  // Spots to have as well as the random ones, such as one in a planet's path.
+  placed_spots: List<Spot> = [],
+  planets: List<Planet> = [],
+}
 
 // One opening of the shutter.
 pub data Exposure { time: Interval }

@@ -26,6 +26,9 @@ pub fn Spot.growth(self, time: F64) -> F64 {
   }
 }
 
+// Returns the times at which its growth changes abruptly.
+pub fn Spot.turning_points(self) -> List<F64> { [@life.start, @peak_time, @life.end] }
+
 // How spots appear at random.
 pub data SpotActivity {
   // How many there are at a time, on average, over the whole star. If it's 0, the rest is ignored.

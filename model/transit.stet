@@ -1,4 +1,4 @@
-// Averages the light that crossing bodies hide over an exposure.
+// Adds up the light that crossing bodies hide over time.
 
 import ./calculus { each_point, split_at }
 import ./interval { Interval }
@@ -45,16 +45,16 @@ fn hidden_by(
   light_behind(time, body, nearer)
 }
 
-// Returns the light that each transit hides, averaged over the whole exposure. `longest_step` is
-// how long the star's face can be taken to change smoothly.
-pub fn mean_hidden(
+// Returns the light that each transit hides in all of this time, in days of the star's full light.
+// The star's face has to change smoothly throughout, on the scale of `longest_step`.
+pub fn total_hidden(
   transits: [Transit],
-  exposure: Interval,
+  span: Interval,
   longest_step: F64,
   light_behind: fn(F64, Silhouette, [Silhouette]) -> F64,
 ) -> List<F64> {
-  var means = List.filled(transits.size, 0.0)
-  for part in split_at_contacts(exposure, transits) {
+  var totals = List.filled(transits.size, 0.0)
+  for part in split_at_contacts(span, transits) {
     positions =
       List.filled_by(transits.size, at => at).filter(at => transits[at].time.overlaps(part))
     if positions.is_empty() { continue }
@@ -63,10 +63,10 @@ pub fn mean_hidden(
     planets = under_way.map(transit => transit.planet)
     each_point(part, min(longest_step, transit_step(under_way)), (time, weight) => {
       for at, position in positions {
-        means[position] += weight / exposure.length() * hidden_by(planets, at, time, light_behind)
+        totals[position] += weight * hidden_by(planets, at, time, light_behind)
       }
     })
   }
 
-  means
+  totals
 }

@@ -18,12 +18,12 @@ fn straight(radius: F64, speed: F64, distance: F64) -> Transit {
 }
 
 fn means(transits: [Transit], start: F64, end: F64) -> List<F64> {
-  mean_hidden(
+  total_hidden(
     transits,
     Interval { start, end },
     F64.infinity(),
     (_, body, nearer) => hidden_light(even, body, nearer),
-  )
+  ).map(total => total / (end - start))
 }
 
 test "a short transit isn't lost in a long exposure" {

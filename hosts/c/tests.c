@@ -23,7 +23,10 @@ static const starspot_Planet jupiter = {
 };
 
 static starspot_Setup with_planets(starspot_Planet *planets, size_t count) {
-  return (starspot_Setup){.planets = {planets, count, 0}};
+  return (starspot_Setup){
+      .star = {.rotation = {.period = 10, .inclination = 90}},
+      .planets = {planets, count, 0},
+  };
 }
 
 static starspot_Exposure around(double time) {
