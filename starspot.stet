@@ -2,6 +2,7 @@
 
 import ./model/checks { Problem, check_schedule, check_setup }
 import ./model/crossing { Crossing, mark_observed }
+import ./model/flares { Flare }
 import ./model/history { history_during }
 import ./model/interval { Interval }
 import ./model/photometry { Photometer, Share }
@@ -24,6 +25,8 @@ pub data Sample {
 // start to its latest end, gaps included, in order of their starts.
 pub data Truth {
   spots: List<Spot>,
+  // These include the flares on the far side, which aren't seen.
+  flares: List<Flare>,
   crossings: List<Crossing>,
   // For each sample, a share for every cause that changed it. Its flux is 1 plus those.
   shares: List<List<Share>>,
@@ -59,8 +62,10 @@ export fn System.observe(self, schedule: [Exposure]) -> Observation fails Proble
 
   check_schedule(schedule)
   times = schedule.map(exposure => exposure.time)
-  span = span_of(times)
-    else return Observation { samples: [], truth: Truth { spots: [], crossings: [], shares: [] } }
+  span = span_of(times) else return Observation {
+    samples: [],
+    truth: Truth { spots: [], flares: [], crossings: [], shares: [] },
+  }
 
   history = history_during(@setup, span)
   photometer = Photometer(@setup, history)
@@ -74,6 +79,7 @@ export fn System.observe(self, schedule: [Exposure]) -> Observation fails Proble
     samples,
     truth: Truth {
       spots: history.spots,
+      flares: history.flares,
       crossings: mark_observed(history.crossings, times),
       shares,
     },

@@ -1,5 +1,6 @@
 import ./model/chance { Range }
 import ./model/face { Star }
+import ./model/flares { FlareActivity }
 import ./model/limb { LimbDarkening }
 import ./model/orbit { Orbit, Planet }
 import ./model/rotation { Rotation }
@@ -74,6 +75,22 @@ test "a spot whose whole life is inside an exposure still dims it" {
     0.75 * 1.0.to_radians().sin().powi(2) * 0.0002 / 2.0,
     1e-11,
   )
+}
+
+const brief_flare = Flare {
+  peak_time: 2.0,
+  width: 0.001,
+  amplitude: 0.5,
+  latitude: 0.0,
+  longitude: 0.0,
+}
+
+test "a flare brightens the exposures that it overlaps" {
+  seen = System(Setup { ..plain, placed_flares: [brief_flare] })
+    .observe([around(1.9), exposure(1.95, 2.05)])
+  expect seen.truth.flares == [brief_flare] and seen.samples[0].flux == 1.0
+  expect seen.truth.shares[1].map(share => share.cause) == [:flare(0)]
+  expect seen.samples[1].flux.is_near(1.0 + 0.5 * 0.001 * 1.827 / 0.1, 1e-5)
 }
 
 test "an empty schedule sees nothing" {
@@ -155,4 +172,21 @@ test "a spot that shear would wind up without end is refused" {
   expect refusal(Setup { star, placed_spots: [steady_spot] }) == "placed_spots[0].life"
   expect refusal(Setup { star, spot_activity: SpotActivity { ..spotty, lifetime: 1e5 } })
     == "spot_activity.lifetime"
+}
+
+const flaring = FlareActivity {
+  per_day: 3.0,
+  amplitude: Range { low: 0.001, high: 0.1 },
+  width: 0.01,
+}
+
+test "impossible flares are refused by name" {
+  expect refusal(Setup { ..plain, placed_flares: [Flare { ..brief_flare, width: 0.0 }] })
+    == "placed_flares[0].width"
+  expect refusal(Setup { ..plain, placed_flares: [Flare { ..brief_flare, amplitude: -1.0 }] })
+    == "placed_flares[0].amplitude"
+  expect refusal(Setup { ..plain, flare_activity: FlareActivity { ..flaring, per_day: F64.nan() } })
+    == "flare_activity.per_day"
+  expect refusal(Setup { ..plain, flare_activity: FlareActivity { per_day: 1.0 } })
+    == "flare_activity.amplitude.low"
 }

@@ -2,6 +2,7 @@
 
 import ./chance { Range }
 import ./face { Star }
+import ./flares { Flare, FlareActivity }
 import ./interval { Interval }
 import ./limb { LimbDarkening }
 import ./orbit { Planet }
@@ -102,6 +103,27 @@ fn check_spot_activity(activity: SpotActivity, rotation: Rotation) fails Problem
   check_part("latitude", () => check_bounds(activity.latitude, 0.0, 90.0))
 }
 
+const min_amplitude = 1e-6
+const max_amplitude = 1e3
+
+fn check_width(days: F64) fails Problem { check_range("width", days, 1e-5, 1.0) }
+
+fn check_flare(flare: Flare) fails Problem {
+  check_time("peak_time", flare.peak_time)
+  check_width(flare.width)
+  check_range("amplitude", flare.amplitude, min_amplitude, max_amplitude)
+  check_range("latitude", flare.latitude, -90.0, 90.0)
+  check_angle("longitude", flare.longitude)
+}
+
+fn check_flare_activity(activity: FlareActivity) fails Problem {
+  check_range("per_day", activity.per_day, 0.0, 1000.0)
+  if activity.per_day == 0.0 { return }
+
+  check_part("amplitude", () => check_bounds(activity.amplitude, min_amplitude, max_amplitude))
+  check_width(activity.width)
+}
+
 fn check_planet(planet: Planet) fails Problem {
   orbit = planet.orbit
   check_range("radius", planet.radius, 1e-3, 1e3)
@@ -123,6 +145,8 @@ pub fn check_setup(setup: Setup) fails Problem {
   check_part("star", () => check_star(setup.star))
   check_part("spot_activity", () => check_spot_activity(setup.spot_activity, rotation))
   check_each("placed_spots", setup.placed_spots, spot => check_spot(spot, rotation))
+  check_part("flare_activity", () => check_flare_activity(setup.flare_activity))
+  check_each("placed_flares", setup.placed_flares, check_flare)
   check_each("planets", setup.planets, check_planet)
 }
 

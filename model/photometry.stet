@@ -2,6 +2,7 @@
 
 import ./calculus { each_point, split_at }
 import ./face { Face }
+import ./flare_light { light_received }
 import ./history { History }
 import ./interval { Interval }
 import ./setup { Exposure, Setup }
@@ -13,6 +14,8 @@ import ./transit { Transit, total_hidden }
 pub type Cause =
   // What the spot takes, whether or not a planet is in front of it.
   | spot(Int)
+  // What arrives of the flare's light.
+  | flare(Int)
   // What the crossing hides of the light that the spots have left.
   | crossing(Int)
 
@@ -24,6 +27,7 @@ pub type Photometer {
   setup: read Setup,
   history: read History,
   spots: Timeline,
+  flares: Timeline,
   crossings: Timeline,
 }
 
@@ -32,6 +36,7 @@ pub fn Photometer.new(setup: Setup, history: History) -> Photometer {
     setup,
     history,
     spots: Timeline(history.spots.map(spot => spot.life)),
+    flares: Timeline(history.flares.map(flare => flare.time())),
     crossings: Timeline(history.crossings.map(crossing => crossing.time)),
   }
 }
@@ -54,6 +59,11 @@ pub fn Photometer.shares(self, exposure: Exposure) -> List<Share> {
   var shares = List<Share>()
   for at, loss in @spot_losses(spots, time) {
     shares.push(Share { cause: :spot(spot_positions[at]), change: -loss / time.length() })
+  }
+
+  for at in @flares.overlapping(time) {
+    gain = light_received(@history.flares[at], @setup.star.rotation, transits, time)
+    shares.push(Share { cause: :flare(at), change: gain / time.length() })
   }
 
   for at, loss in @transit_losses(transits, spots, time) {

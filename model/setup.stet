@@ -2,6 +2,7 @@
 // degrees.
 
 import ./face { Star }
+import ./flares { Flare, FlareActivity }
 import ./interval { Interval }
 import ./orbit { Planet }
 import ./spots { Spot, SpotActivity }
@@ -14,6 +15,9 @@ pub data Setup {
   spot_activity: SpotActivity = SpotActivity {},
   // Spots to have as well as the random ones, such as one in a planet's path.
   placed_spots: List<Spot> = [],
+  flare_activity: FlareActivity = FlareActivity {},
+  // Flares to have as well as the random ones.
+  placed_flares: List<Flare> = [],
   planets: List<Planet> = [],
 }
 
