@@ -17,7 +17,7 @@ pub type System { setup: Setup }
 pub data Sample {
   // The middle of the exposure.
   time: F64,
-  // The mean brightness. It's 1 when nothing is happening.
+  // The mean brightness. It's 1 for the star without spots, plus its neighbor out of eclipse.
   flux: F64,
 }
 

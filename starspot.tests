@@ -2,6 +2,7 @@ import ./model/chance { Range }
 import ./model/face { Star }
 import ./model/flares { FlareActivity }
 import ./model/limb { LimbDarkening }
+import ./model/neighbor { Companion, Neighbor }
 import ./model/orbit { Orbit, Planet }
 import ./model/rotation { Rotation }
 import ./model/spots { SpotActivity }
@@ -91,6 +92,44 @@ test "a flare brightens the exposures that it overlaps" {
   expect seen.truth.flares == [brief_flare] and seen.samples[0].flux == 1.0
   expect seen.truth.shares[1].map(share => share.cause) == [:flare(0)]
   expect seen.samples[1].flux.is_near(1.0 + 0.5 * 0.001 * 1.827 / 0.1, 1e-5)
+}
+
+test "a neighbor's light makes every dip and flare shallower" {
+  setup = Setup { ..plain, placed_spots: [steady_spot], placed_flares: [brief_flare] }
+  schedule = [around(each(1.0, 2.0, 6.0, 11.0))]
+  alone = System(setup).observe(schedule).samples[0].flux
+  blended = System(Setup { ..setup, neighbor: Neighbor { brightness: 3.0 } }).observe(schedule)
+  expect blended.samples[0].flux.is_near((alone + 3.0) / 4.0, 1e-15)
+}
+
+const companion = Companion {
+  brightness: 0.002,
+  limb: even.limb,
+  body: Planet { ..jupiter, radius: 0.5 },
+}
+
+const binary = Neighbor { brightness: 0.04, companion }
+
+test "a faint eclipsing binary looks like a planet, but for its secondary eclipse" {
+  seen =
+    System(Setup { star: even, neighbor: binary }).observe([around(1.0), around(2.0), around(3.0)])
+  expect seen.samples[0].flux.is_near(1.0 - 0.25 * 0.04 / 1.042, 1e-10)
+  expect seen.samples[1].flux == 1.0
+  expect seen.samples[2].flux.is_near(1.0 - 0.002 / 1.042, 1e-10)
+  expect seen.truth.crossings.map(crossing => (crossing.kind, crossing.number))
+    == [(:primary_eclipse, 0), (:secondary_eclipse, 0)]
+  expect seen.truth.shares[2].map(share => share.cause) == [:crossing(1)]
+}
+
+test "a neighbor's planet has no secondary eclipse" {
+  neighbor = Neighbor { ..binary, companion: Companion { ..companion, brightness: 0.0 } }
+  seen = System(Setup { star: even, neighbor }).observe([around(3.0)])
+  expect seen.samples[0].flux == 1.0 and seen.truth.crossings.is_empty()
+}
+
+test "a transit and an eclipse at once are on different stars, so both count in full" {
+  seen = System(Setup { ..plain, neighbor: binary }).observe([around(1.0)])
+  expect seen.samples[0].flux.is_near(1.0 - (0.01 + 0.25 * 0.04) / 1.042, 1e-10)
 }
 
 test "an empty schedule sees nothing" {
@@ -189,4 +228,24 @@ test "impossible flares are refused by name" {
     == "flare_activity.per_day"
   expect refusal(Setup { ..plain, flare_activity: FlareActivity { per_day: 1.0 } })
     == "flare_activity.amplitude.low"
+}
+
+test "an impossible neighbor is refused by name" {
+  (neighbor, field) = each(
+    (Neighbor { brightness: -1.0 }, "brightness"),
+    (Neighbor { ..binary, brightness: 0.0 }, "brightness"),
+    (
+      Neighbor { ..binary, companion: Companion { ..companion, brightness: F64.nan() } },
+      "companion.brightness",
+    ),
+    (
+      Neighbor {
+        ..binary,
+        companion: Companion { ..companion, body: Planet { ..jupiter, radius: 9.0 } },
+      },
+      "companion.body.orbit",
+    ),
+  )
+
+  expect refusal(Setup { ..plain, neighbor }) == "neighbor.{field}"
 }

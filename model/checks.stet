@@ -5,6 +5,7 @@ import ./face { Star }
 import ./flares { Flare, FlareActivity }
 import ./interval { Interval }
 import ./limb { LimbDarkening }
+import ./neighbor { Neighbor }
 import ./orbit { Planet }
 import ./rotation { Rotation }
 import ./setup { Exposure, Setup }
@@ -140,6 +141,25 @@ fn check_planet(planet: Planet) fails Problem {
   }
 }
 
+fn check_brightness(brightness: F64) fails Problem {
+  check_range("brightness", brightness, 0.0, 1e6)
+}
+
+fn check_neighbor(neighbor: Neighbor) fails Problem {
+  check_brightness(neighbor.brightness)
+  check_part("limb", () => check_limb(neighbor.limb))
+  companion = neighbor.companion else return
+  if neighbor.brightness == 0.0 {
+    fail Problem { field: "brightness", reason: "must be above 0, since there's a companion" }
+  }
+
+  check_part("companion", () => {
+    check_brightness(companion.brightness)
+    check_part("limb", () => check_limb(companion.limb))
+    check_part("body", () => check_planet(companion.body))
+  })
+}
+
 pub fn check_setup(setup: Setup) fails Problem {
   rotation = setup.star.rotation
   check_part("star", () => check_star(setup.star))
@@ -148,6 +168,7 @@ pub fn check_setup(setup: Setup) fails Problem {
   check_part("flare_activity", () => check_flare_activity(setup.flare_activity))
   check_each("placed_flares", setup.placed_flares, check_flare)
   check_each("planets", setup.planets, check_planet)
+  check_part("neighbor", () => check_neighbor(setup.neighbor))
 }
 
 fn check_exposure(exposure: Exposure) fails Problem {

@@ -7,10 +7,15 @@ import ./timeline { Timeline }
 pub type CrossingKind =
   // The planet at this position in the setup crosses the star.
   | transit(Int)
+  // The neighbor's companion crosses the neighbor.
+  | primary_eclipse
+  // The neighbor crosses its companion.
+  | secondary_eclipse
 
 pub data Crossing {
   kind: CrossingKind,
-  // How many orbits it comes after the one at the orbit's `transit_time`.
+  // How many orbits it comes after the one at the orbit's `transit_time`. A secondary
+  // eclipse has the number of the primary before it.
   number: Int,
   // From first contact to last.
   time: Interval,

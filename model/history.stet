@@ -11,7 +11,7 @@ pub data History { spots: List<Spot>, flares: List<Flare>, crossings: List<Cross
 
 // Returns every event that overlaps the span. An event is the same whichever span it's found by.
 pub fn history_during(setup: Setup, span: Interval) -> History {
-  var crossings = List<Crossing>()
+  var crossings = setup.neighbor.eclipses_during(span)
   for at, planet in setup.planets {
     crossings.append(crossings_during(planet, :transit(at), span))
   }

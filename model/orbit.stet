@@ -81,6 +81,19 @@ pub data Planet {
   orbit: Orbit,
 }
 
+// Returns the star as a body that orbits this one, with lengths in this one's radii. Its transit
+// time is the next time after this one's that this one is directly behind.
+pub fn Planet.swapped_with_star(self) -> Planet {
+  orbit = Orbit {
+    ..@orbit,
+    transit_time: @orbit.transit_time + @orbit.time_from_transit(1.5 * pi),
+    semi_major_axis: @orbit.semi_major_axis / @radius,
+    periastron: @orbit.periastron - 180.0,
+  }
+
+  Planet { radius: 1.0 / @radius, orbit }
+}
+
 // Returns the outline that the planet puts between the star and the observer, if any.
 pub fn Planet.silhouette(self, time: F64) -> Silhouette? {
   // **Nothing from behind.**

@@ -88,3 +88,22 @@ test "the contacts hold every time that a scan finds the planet on the star" (
       == (contacts is some(times) and [-4.0, 0.0, 4.0].any(shift => times.has(offset + shift)))
   }
 }
+
+test "swapped with its planet, the star is always opposite" (
+  eccentricity: Percent,
+  periastron: Degrees,
+  time: Percent,
+) {
+  orbit = Orbit {
+    ..circular,
+    eccentricity: F64(eccentricity) / 100.0,
+    periastron: F64(periastron),
+    inclination: 80.0,
+    obliquity: 25.0,
+  }
+
+  swapped = Planet { radius: 0.5, orbit }.swapped_with_star()
+  place = orbit.position(F64(time) / 10.0)
+  expect is_at(swapped.orbit, F64(time) / 10.0, -2.0 * place.x, -2.0 * place.y, -2.0 * place.z)
+  expect swapped.radius == 2.0 and 1.0 < swapped.orbit.transit_time < 5.0
+}

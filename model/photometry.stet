@@ -5,7 +5,9 @@ import ./face { Face }
 import ./flare_light { light_received }
 import ./history { History }
 import ./interval { Interval }
+import ./neighbor { Eclipse }
 import ./setup { Exposure, Setup }
+import ./silhouette { hidden_light }
 import ./spots { Spot }
 import ./timeline { Timeline }
 import ./transit { Transit, total_hidden }
@@ -48,32 +50,46 @@ pub fn Photometer.shares(self, exposure: Exposure) -> List<Share> {
   spot_positions = @spots.overlapping(time)
   spots = spot_positions.map(at => @history.spots[at])
 
+  // Each of these is a cause and the light that it adds, in days of the main star's full light.
+  var totals = List<(Cause, F64)>()
+  for at, loss in @spot_losses(spots, time) { totals.push((:spot(spot_positions[at]), -loss)) }
+
+  neighbor = @setup.neighbor
   var transit_positions = List<Int>(), transits = List<Transit>()
   for at in @crossings.overlapping(time) {
     crossing = @history.crossings[at]
-    :transit(planet) = crossing.kind
-    transit_positions.push(at)
-    transits.push(Transit { planet: @setup.planets[planet], time: crossing.time })
-  }
-
-  var shares = List<Share>()
-  for at, loss in @spot_losses(spots, time) {
-    shares.push(Share { cause: :spot(spot_positions[at]), change: -loss / time.length() })
-  }
-
-  for at in @flares.overlapping(time) {
-    gain = light_received(@history.flares[at], @setup.star.rotation, transits, time)
-    shares.push(Share { cause: :flare(at), change: gain / time.length() })
+    match crossing.kind {
+      :transit(planet) => {
+        transit_positions.push(at)
+        transits.push(Transit { planet: @setup.planets[planet], time: crossing.time })
+      }
+      :primary_eclipse =>
+        totals.push((:crossing(at), -eclipse_loss(neighbor.primary_eclipse(), crossing.time, time)))
+      :secondary_eclipse => totals.push(
+        (:crossing(at), -eclipse_loss(neighbor.secondary_eclipse(), crossing.time, time))
+      )
+    }
   }
 
   for at, loss in @transit_losses(transits, spots, time) {
-    shares.push(Share { cause: :crossing(transit_positions[at]), change: -loss / time.length() })
+    totals.push((:crossing(transit_positions[at]), -loss))
   }
 
-  shares.filter(share => share.change != 0.0)
+  for at in @flares.overlapping(time) {
+    totals.push(
+      (:flare(at), light_received(@history.flares[at], @setup.star.rotation, transits, time))
+    )
+  }
+
+  collected = time.length() * neighbor.blended_light()
+  totals.filter_map(((cause, total)) => if total == 0.0 {
+    none
+  } else {
+    Share { cause, change: total / collected }
+  })
 }
 
-// The losses below are totals over the time, in days of the star's full light.
+// The losses below are totals over the time, in days of the main star's full light.
 
 // Cuts a time wherever a spot's growth changes, so that no spot can slip between two steps.
 fn split_at_turning_points(time: Interval, spots: [Spot]) -> List<Interval> {
@@ -117,4 +133,16 @@ fn Photometer.transit_losses(
   }
 
   losses
+}
+
+fn eclipse_loss(found: Eclipse?, contacts: Interval, time: Interval) -> F64 {
+  eclipse = found else panic("the history only has the eclipses that the neighbor does")
+  transit = Transit { planet: eclipse.in_front, time: contacts }
+  hidden = total_hidden(
+    [transit],
+    time,
+    F64.infinity(),
+    (_, body, nearer) => hidden_light(eclipse.limb, body, nearer),
+  )
+  eclipse.brightness * hidden[0]
 }

@@ -4,6 +4,7 @@
 import ./face { Star }
 import ./flares { Flare, FlareActivity }
 import ./interval { Interval }
+import ./neighbor { Neighbor }
 import ./orbit { Planet }
 import ./spots { Spot, SpotActivity }
 
@@ -19,6 +20,7 @@ pub data Setup {
   // Flares to have as well as the random ones.
   placed_flares: List<Flare> = [],
   planets: List<Planet> = [],
+  neighbor: Neighbor = Neighbor {},
 }
 
 // One opening of the shutter.
