@@ -40,8 +40,10 @@ export fn System.new(setup: Setup) -> System fails Problem {
   System { setup }
 }
 
-// Takes a sample for each exposure. The exposures may be in any order, and may overlap.
-export fn System.observe(self, schedule: [Exposure]) -> Observation fails Problem {
+// Takes a sample for each exposure. The exposures may be in any order, and may overlap. Another
+// `noise_seed` gives other noise on the same star.
+export fn System.observe(self, schedule: [Exposure], noise_seed: u64 = 0) -> Observation
+    fails Problem {
   // **Observed.** A crossing counts as observed just when an exposure overlaps it.
   claim if succeeds {
     every crossing in result.truth.crossings {
@@ -69,7 +71,7 @@ export fn System.observe(self, schedule: [Exposure]) -> Observation fails Proble
 
   history = history_during(@setup, span)
   photometer = Photometer(@setup, history)
-  shares = schedule.map(exposure => photometer.shares(exposure))
+  shares = schedule.map(exposure => photometer.shares(exposure, noise_seed))
   samples = List.filled_by(schedule.size, at => Sample {
     time: times[at].middle(),
     flux: 1.0 + shares[at].sum(share => share.change),

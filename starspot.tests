@@ -132,6 +132,15 @@ test "a transit and an eclipse at once are on different stars, so both count in 
   expect seen.samples[0].flux.is_near(1.0 - (0.01 + 0.25 * 0.04) / 1.042, 1e-10)
 }
 
+test "noise is a cause of its own, and its seed changes nothing else" {
+  schedule = [Exposure { ..around(1.0), noise: 0.001 }]
+  (one, other) = (System(plain).observe(schedule, 1), System(plain).observe(schedule, 2))
+  expect one.truth.shares[0].map(share => share.cause) == [:crossing(0), :noise]
+  expect one.truth.shares[0][0] == other.truth.shares[0][0]
+  expect one.samples[0].flux != other.samples[0].flux
+  expect refusal(plain, [Exposure { ..around(1.0), noise: -0.001 }]) == "schedule[0].noise"
+}
+
 test "an empty schedule sees nothing" {
   seen = System(plain).observe([])
   expect seen.samples.is_empty() and seen.truth.crossings.is_empty()

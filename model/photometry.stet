@@ -6,6 +6,7 @@ import ./flare_light { light_received }
 import ./history { History }
 import ./interval { Interval }
 import ./neighbor { Eclipse }
+import ./noise { noise_of }
 import ./setup { Exposure, Setup }
 import ./silhouette { hidden_light }
 import ./spots { Spot }
@@ -20,6 +21,7 @@ pub type Cause =
   | flare(Int)
   // What the crossing hides of the light that the spots have left.
   | crossing(Int)
+  | noise
 
 // What one cause adds to a sample's flux. It's negative if the cause takes light away.
 pub data Share { cause: Cause, change: F64 }
@@ -45,12 +47,20 @@ pub fn Photometer.new(setup: Setup, history: History) -> Photometer {
 
 // Returns a share for each cause that changes the exposure's light. Only the events that overlap it
 // are looked at, so the answer doesn't depend on what else the history has.
-pub fn Photometer.shares(self, exposure: Exposure) -> List<Share> {
-  time = exposure.time
+pub fn Photometer.shares(self, exposure: Exposure, noise_seed: u64) -> List<Share> {
+  collected = exposure.time.length() * @setup.neighbor.blended_light()
+  var shares =
+    @totals(exposure.time).map(((cause, total)) => Share { cause, change: total / collected })
+  shares.push(Share { cause: :noise, change: noise_of(exposure, @setup.seed, noise_seed) })
+  shares.filter(share => share.change != 0.0)
+}
+
+// Returns the light that each event adds. Here and below, that's a total over the time, in days of
+// the main star's full light.
+fn Photometer.totals(self, time: Interval) -> List<(Cause, F64)> {
   spot_positions = @spots.overlapping(time)
   spots = spot_positions.map(at => @history.spots[at])
 
-  // Each of these is a cause and the light that it adds, in days of the main star's full light.
   var totals = List<(Cause, F64)>()
   for at, loss in @spot_losses(spots, time) { totals.push((:spot(spot_positions[at]), -loss)) }
 
@@ -81,15 +91,8 @@ pub fn Photometer.shares(self, exposure: Exposure) -> List<Share> {
     )
   }
 
-  collected = time.length() * neighbor.blended_light()
-  totals.filter_map(((cause, total)) => if total == 0.0 {
-    none
-  } else {
-    Share { cause, change: total / collected }
-  })
+  totals
 }
-
-// The losses below are totals over the time, in days of the main star's full light.
 
 // Cuts a time wherever a spot's growth changes, so that no spot can slip between two steps.
 fn split_at_turning_points(time: Interval, spots: [Spot]) -> List<Interval> {

@@ -24,4 +24,8 @@ pub data Setup {
 }
 
 // One opening of the shutter.
-pub data Exposure { time: Interval }
+pub data Exposure {
+  time: Interval,
+  // The standard deviation of the noise in its flux.
+  noise: F64 = 0.0,
+}

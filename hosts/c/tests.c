@@ -42,7 +42,7 @@ static starspot_System make(starspot_Setup setup) {
 static starspot_Observation observe(const starspot_System *system, const starspot_Exposure *schedule,
                                     size_t count) {
   starspot_ObservationOrProblem seen =
-      starspot_System_observe(system, (starspot_ExposureSlice){schedule, count});
+      starspot_System_observe(system, (starspot_ExposureSlice){schedule, count}, 0);
   EXPECT(seen.kind == starspot_ObservationOrProblem_ok);
   return seen.ok;
 }
@@ -88,7 +88,7 @@ static void test_refusals(void) {
   starspot_System system = make(with_planets(NULL, 0));
   starspot_Exposure schedule[] = {around(1), around(NAN)};
   starspot_ObservationOrProblem seen =
-      starspot_System_observe(&system, (starspot_ExposureSlice){schedule, COUNT(schedule)});
+      starspot_System_observe(&system, (starspot_ExposureSlice){schedule, COUNT(schedule)}, 0);
   EXPECT(seen.kind == starspot_ObservationOrProblem_failed);
   EXPECT(text_is(seen.failed.field, "schedule[1].time.start"));
   starspot_drop_Problem(&seen.failed);

@@ -1,0 +1,23 @@
+import ./interval { Interval }
+
+fn series(star_seed: u64, noise_seed: u64) -> List<F64> {
+  List.filled_by(10_000, at => {
+    time = Interval { start: F64(at), end: F64(at + 1) }
+    noise_of(Exposure { time, noise: 2.0 }, star_seed, noise_seed)
+  })
+}
+
+fn mean_product(a: [F64], b: [F64]) -> F64 {
+  List.filled_by(a.size, at => a[at] * b[at]).sum() / F64(a.size)
+}
+
+// Each margin is some four standard errors.
+test "noise is as strong as was asked, and unrelated between exposures, stars and seeds" {
+  noise = series(0, 1)
+  expect (noise.sum() / 10_000.0).is_near(0.0, 0.08)
+  expect mean_product(noise, noise).is_near(4.0, 0.23)
+  expect mean_product(noise[1..], noise).is_near(0.0, 0.16)
+  for other in [series(1, 1), series(0, 0), series(1, 0)] {
+    expect mean_product(noise, other).is_near(0.0, 0.16)
+  }
+}
