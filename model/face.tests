@@ -75,7 +75,7 @@ fn star_with(tilt: Tens, shear: Tens) -> Star {
 
 test "spots take what a plain picture says" (places: Places, tilt: Tens, shear: Tens, day: Tens) {
   (star, spots, time) = (star_with(tilt, shear), spots_at(places), F64(day) * 2.5)
-  left = sum_over_disk(0.0, 0.0, 1.0, 30_000, (x, y) => brightness_at(star, spots, time, x, y))
+  left = sum_over_disk(0.0, 0.0, 1.0, 120_000, (x, y) => brightness_at(star, spots, time, x, y))
 
   // The margin is for the picture's coarse points.
   expect total_loss(star, spots, time).is_near(1.0 - left, 1e-3)
@@ -155,4 +155,11 @@ test "a body that covers the star leaves no light, however spotted it is" (
   (star, spots) = (star_with(tilt, shear), spots_at(places))
   hidden = Face(star, spots, 0.0).hidden_light(disk(0.2, 0.1, 2.0), [])
   expect (hidden + total_loss(star, spots, 0.0)).is_near(1.0, 1e-5)
+}
+
+// A picture of 30,000 points got this wrong, since its own spirals lined up with the spots'.
+test "spots that are wound around a pole take what a plain picture says" {
+  (star, spots) = (star_with(-9, -8), spots_at([(3, 9, 0), (1, -5, 4), (4, -7, 7)]))
+  left = sum_over_disk(0.0, 0.0, 1.0, 1_000_000, (x, y) => brightness_at(star, spots, 2.5, x, y))
+  expect total_loss(star, spots, 2.5).is_near(1.0 - left, 2e-5)
 }

@@ -1,6 +1,6 @@
 // When and where flares erupt, and how bright they are.
 
-import random { Rng }
+import random
 import vectors { Vec3 }
 import ./chance { Arrivals, Range }
 import ./interval { Interval }
@@ -86,8 +86,7 @@ pub fn FlareActivity.flares_during(
       // Its site has a generator of its own, so that skipping it doesn't change the later flares.
       site_seed = rng.next()
       if flare.time().overlaps(span) {
-        (latitude, longitude) =
-          draw_site(random.new(site_seed), spots_at(peak_time), rotation, peak_time)
+        (latitude, longitude) = draw_site(site_seed, spots_at(peak_time), rotation, peak_time)
         flares.push(Flare { ..flare, latitude, longitude })
       }
     },
@@ -98,7 +97,8 @@ pub fn FlareActivity.flares_during(
 
 // Returns a latitude and a longitude. A flare erupts from the center of a spot, which is chosen by
 // its area. On a star that has none just then, it may be anywhere.
-fn draw_site(take rng: Rng, spots: [Spot], rotation: Rotation, time: F64) -> (F64, F64) {
+fn draw_site(seed: u64, spots: [Spot], rotation: Rotation, time: F64) -> (F64, F64) {
+  var rng = random.new(seed)
   areas = spots.map(spot => spot.growth(time) * (1.0 - spot.radius.to_radians().cos()))
   if rng.weighted(areas) is some(at) {
     return (spots[at].latitude, longitude_of(spots[at], rotation, time).to_degrees())

@@ -1,0 +1,207 @@
+// Tries the rules of NOTES.md on whole systems, with everything happening at once.
+
+import math { pi }
+import ../starspot { Observation, System }
+import ../model/chance { Range }
+import ../model/face { Star }
+import ../model/flares { FlareActivity }
+import ../model/interval { Interval }
+import ../model/limb { LimbDarkening }
+import ../model/neighbor { Companion, Neighbor }
+import ../model/orbit { Orbit, Planet }
+import ../model/photometry { Share }
+import ../model/plain { brightness_at, sum_over_disk }
+import ../model/rotation { Rotation }
+import ../model/setup { Exposure, Setup }
+import ../model/spots { SpotActivity }
+
+const sunlike = LimbDarkening { linear: 0.4, quadratic: 0.26 }
+
+// The planets cross together at day 0, and again every 3 days.
+fn busy(seed: u64) -> Setup {
+  inner = Orbit { period: 1.0, transit_time: 0.0, semi_major_axis: 3.0, inclination: 87.0 }
+  outer = Orbit {
+    period: 3.0,
+    transit_time: 0.004,
+    semi_major_axis: 6.2,
+    inclination: 88.0,
+    obliquity: 20.0,
+  }
+
+  binary = Orbit { period: 0.7, transit_time: 0.2, semi_major_axis: 4.0, eccentricity: 0.2 }
+  Setup {
+    seed,
+    star: Star {
+      limb: sunlike,
+      rotation: Rotation { period: 2.0, inclination: 75.0, shear: 0.2 },
+      spot_contrast: 0.3,
+    },
+    spot_activity: SpotActivity {
+      count: 5.0,
+      lifetime: 1.5,
+      radius: Range { low: 4.0, high: 20.0 },
+      latitude: Range { low: 0.0, high: 30.0 },
+    },
+    flare_activity: FlareActivity {
+      per_day: 4.0,
+      amplitude: Range { low: 0.002, high: 0.1 },
+      width: 0.01,
+    },
+    planets: [Planet { radius: 0.15, orbit: inner }, Planet { radius: 0.1, orbit: outer }],
+    neighbor: Neighbor {
+      brightness: 0.3,
+      limb: sunlike,
+      companion: Companion {
+        brightness: 0.05,
+        limb: sunlike,
+        body: Planet { radius: 0.6, orbit: binary },
+      },
+    },
+  }
+}
+
+// An exposure's start and length, in hundredths of a day.
+type Start = Int where -300 <= it <= 300
+type Length = Int where 1 <= it <= 4
+type Slots = List<(Start, Length)> where it.size <= 5
+
+fn schedule_of(slots: [(Start, Length)]) -> List<Exposure> {
+  slots.map(((start, length)) => Exposure {
+    time: Interval { start: F64(start) / 100.0, end: F64(start + length) / 100.0 },
+    noise: 1e-4,
+  })
+}
+
+// Names a share's event by what it is, since its position depends on the schedule.
+fn describe(seen: Observation, share: Share) -> Text {
+  event = match share.cause {
+    :spot(at) => "{seen.truth.spots[at]}"
+    :flare(at) => "{seen.truth.flares[at]}"
+    :crossing(at) => "{seen.truth.crossings[at]}"
+    :noise => "noise"
+  }
+
+  "{share.change} from {event}"
+}
+
+test "an exposure measures the same, to the bit, in any schedule" (
+  seed: u64,
+  start: Start,
+  before: Slots,
+  after: Slots,
+) {
+  system = System(busy(seed))
+  alone = system.observe(schedule_of([(start, 2)]))
+  among = system.observe(schedule_of(before + [(start, 2)] + after))
+
+  expect among.samples[before.size] == alone.samples[0]
+  expect among.truth.shares[before.size].map(share => describe(among, share))
+    == alone.truth.shares[0].map(share => describe(alone, share))
+}
+
+test "every schedule sees a part of the same history" (seed: u64, first: Start, others: Slots) {
+  system = System(busy(seed))
+  schedule = schedule_of(others + [(first, 1)])
+  truth = system.observe(schedule).truth
+  whole = system.observe(schedule_of([(-300, 1), (300, 4)])).truth
+
+  expect truth.spots == whole.spots.filter(spot => is_spanned(spot.life, schedule))
+  expect truth.flares == whole.flares.filter(flare => is_spanned(flare.time(), schedule))
+  expect truth.crossings.map(each => (each.kind, each.number, each.time))
+    == whole.crossings
+      .filter(each => is_spanned(each.time, schedule))
+      .map(each => (each.kind, each.number, each.time))
+}
+
+// Whether an event is neither before all of the exposures nor after them.
+fn is_spanned(event: Interval, schedule: [Exposure]) -> Bool {
+  schedule.any(exposure => exposure.time.start < event.end)
+    and schedule.any(exposure => event.start < exposure.time.end)
+}
+
+test "only an event that overlaps an exposure is blamed, and only flares brighten it" (
+  seed: u64,
+  first: Start,
+  others: Slots,
+) {
+  schedule = schedule_of(others + [(first, 1)])
+  truth = System(busy(seed)).observe(schedule).truth
+  for sample, exposure in schedule {
+    for share in truth.shares[sample] {
+      expect match share.cause {
+        :spot(at) => share.change < 0.0 and truth.spots[at].life.overlaps(exposure.time)
+        :flare(at) => share.change > 0.0 and truth.flares[at].time().overlaps(exposure.time)
+        :crossing(at) => share.change < 0.0
+          and truth.crossings[at].is_observed
+          and truth.crossings[at].time.overlaps(exposure.time)
+        :noise => true
+      }
+    }
+  }
+}
+
+test "planets and flares don't change the spots" (seed: u64) {
+  schedule = schedule_of([(-290, 1), (290, 1)])
+  bare = Setup {
+    ..busy(seed),
+    flare_activity: FlareActivity {},
+    planets: [],
+    neighbor: Neighbor {},
+  }
+
+  expect System(bare).observe(schedule).truth.spots
+    == System(busy(seed)).observe(schedule).truth.spots
+}
+
+// Whether a planet on a circular orbit is in front of a point of the sky.
+fn is_in_front(planet: Planet, time: F64, x: F64, y: F64) -> Bool {
+  orbit = planet.orbit
+  angle = 2.0 * pi * (time - orbit.transit_time) / orbit.period
+  turn = orbit.obliquity.to_radians()
+  along = x * turn.cos() + y * turn.sin() - orbit.semi_major_axis * angle.sin()
+  aside = y * turn.cos()
+    - x * turn.sin()
+    + orbit.semi_major_axis * angle.cos() * orbit.inclination.to_radians().cos()
+  angle.cos() > 0.0 and along.hypot(aside) < planet.radius
+}
+
+test "samples are what a plain picture shows, with the truth's spots on it" {
+  setup = Setup {
+    ..busy(each(1, 2, 3)),
+    flare_activity: FlareActivity {},
+    neighbor: Neighbor { brightness: 0.3 },
+  }
+
+  // The planets enter, cross together, and are both behind the star.
+  start = each(-0.07, -0.01, 0.0, 3.02, 1.49)
+  seen = System(setup).observe([Exposure { time: Interval { start, end: start + 0.02 } }])
+
+  var light = 0.0
+  for step in 0..16 {
+    time = start + 0.02 * (F64(step) + 0.5) / 16.0
+    light += sum_over_disk(0.0, 0.0, 1.0, 20_000, (x, y) => {
+      is_hidden = setup.planets.any(planet => is_in_front(planet, time, x, y))
+      if is_hidden {
+        0.0
+      } else {
+        brightness_at(setup.star, seen.truth.spots, time, x, y) / 16.0
+      }
+    })
+  }
+
+  // The margin is for the picture's coarse points.
+  expect seen.samples[0].flux.is_near((light + 0.3) / 1.3, 1e-4)
+}
+
+test "an exposure measures the average of its parts" (seed: u64, start: Start) {
+  system = System(busy(seed))
+  from = F64(start) / 100.0
+  parts = List.filled_by(7, at => Exposure {
+    time: Interval { start: from + F64(at) * 0.003, end: from + F64(at + 1) * 0.003 },
+  })
+
+  whole = Exposure { time: Interval { start: from, end: from + 0.021 } }
+
+  average = system.observe(parts).samples.sum(sample => sample.flux) / 7.0
+  expect system.observe([whole]).samples[0].flux.is_near(average, 1e-5)
+}
