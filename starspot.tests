@@ -78,6 +78,26 @@ test "a spot whose whole life is inside an exposure still dims it" {
   )
 }
 
+test "a spot that vanishes in an instant during a total eclipse is darkened only once" {
+  date = 2_457_000.0
+  fleeting = Spot {
+    life: Interval { start: date - 1.0, end: date + 4e-9 },
+    peak_time: date,
+    latitude: 0.0,
+    longitude: 60.0,
+    radius: 45.0,
+  }
+
+  giant = Planet {
+    radius: 2.0,
+    orbit: Orbit { period: 1.0, transit_time: date, semi_major_axis: 1e6 },
+  }
+
+  seen = System(Setup { star: even, placed_spots: [fleeting], planets: [giant] })
+    .observe([exposure(date, date + 4e-9)])
+  expect seen.samples[0].flux.is_near(0.0, 1e-7)
+}
+
 const brief_flare = Flare {
   peak_time: 2.0,
   width: 0.001,

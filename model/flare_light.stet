@@ -32,9 +32,7 @@ pub fn light_received(
     under_way = transits.filter(transit => transit.time.overlaps(part))
     longest = min(rotation.step(), transit_step(under_way))
 
-    // Counting from the peak keeps the digits that a Julian date would lose.
-    since_peak = Interval { start: part.start - flare.peak_time, end: part.end - flare.peak_time }
-    for side in split_at(since_peak, [0.0]) {
+    for side in split_at(part.counted_from(flare.peak_time), [0.0]) {
       each_step(side, longest, step => {
         total += integrate(
           step,

@@ -27,6 +27,10 @@ pub fn Flare.time(self) -> Interval {
   Interval { start: @peak_time - @width, end: @peak_time + widths_to_fade * @width }
 }
 
+pub fn Flare.counted_from(self, origin: F64) -> Flare {
+  Flare { ..self, peak_time: @peak_time - origin }
+}
+
 // Returns its brightness some days after its peak, by the template that Davenport and others (2014)
 // fitted to Kepler's flares.
 pub fn Flare.brightness(self, days: F64) -> F64 {

@@ -7,6 +7,10 @@ pub fn Interval.length(self) -> F64 { @end - @start }
 
 pub fn Interval.middle(self) -> F64 { @start + @length() / 2.0 }
 
+pub fn Interval.counted_from(self, origin: F64) -> Interval {
+  Interval { start: @start - origin, end: @end - origin }
+}
+
 pub fn Interval.has(self, x: F64) -> Bool { @start <= x < @end }
 
 // Intervals that only touch don't overlap.

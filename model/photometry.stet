@@ -1,11 +1,12 @@
 // Works out what each event does to the light of one exposure.
 
 import ./calculus { each_point, split_at }
-import ./face { Face }
+import ./crossing { Crossing }
+import ./face { Face, Star }
 import ./flare_light { light_received }
 import ./history { History }
 import ./interval { Interval }
-import ./neighbor { Eclipse }
+import ./neighbor { Neighbor }
 import ./noise { noise_of }
 import ./setup { Exposure, Setup }
 import ./silhouette { hidden_light }
@@ -57,75 +58,70 @@ pub fn Photometer.shares(self, exposure: Exposure, noise_seed: u64) -> List<Shar
 
 // Returns the light that each event adds. Here and below, that's a total over the time, in days of
 // the main star's full light.
-fn Photometer.totals(self, time: Interval) -> List<(Cause, F64)> {
-  spot_positions = @spots.overlapping(time)
-  spots = spot_positions.map(at => @history.spots[at])
-
+fn Photometer.totals(self, exposure: Interval) -> List<(Cause, F64)> {
+  // Counting from the exposure's start keeps the digits that a Julian date would lose.
+  origin = exposure.start
+  time = exposure.counted_from(origin)
   var totals = List<(Cause, F64)>()
-  for at, loss in @spot_losses(spots, time) { totals.push((:spot(spot_positions[at]), -loss)) }
 
-  neighbor = @setup.neighbor
+  spot_positions = @spots.overlapping(exposure)
+  spots = spot_positions.map(at => @history.spots[at].counted_from(origin))
+  for at, loss in spot_losses(@setup.star, spots, time) {
+    totals.push((:spot(spot_positions[at]), -loss))
+  }
+
   var transit_positions = List<Int>(), transits = List<Transit>()
-  for at in @crossings.overlapping(time) {
+  for at in @crossings.overlapping(exposure) {
     crossing = @history.crossings[at]
     match crossing.kind {
       :transit(planet) => {
         transit_positions.push(at)
-        transits.push(Transit { planet: @setup.planets[planet], time: crossing.time })
+        transits.push(
+          Transit { planet: @setup.planets[planet], time: crossing.time }.counted_from(origin)
+        )
       }
-      :primary_eclipse =>
-        totals.push((:crossing(at), -eclipse_loss(neighbor.primary_eclipse(), crossing.time, time)))
-      :secondary_eclipse => totals.push(
-        (:crossing(at), -eclipse_loss(neighbor.secondary_eclipse(), crossing.time, time))
-      )
+      :primary_eclipse | :secondary_eclipse => {
+        totals.push((:crossing(at), -eclipse_loss(@setup.neighbor, crossing, exposure)))
+      }
     }
   }
 
-  for at, loss in @transit_losses(transits, spots, time) {
+  for at, loss in transit_losses(@setup.star, transits, spots, time) {
     totals.push((:crossing(transit_positions[at]), -loss))
   }
 
-  for at in @flares.overlapping(time) {
-    totals.push(
-      (:flare(at), light_received(@history.flares[at], @setup.star.rotation, transits, time))
-    )
+  for at in @flares.overlapping(exposure) {
+    flare = @history.flares[at].counted_from(origin)
+    totals.push((:flare(at), light_received(flare, @setup.star.rotation, transits, time)))
   }
 
   totals
 }
 
-// Cuts a time wherever a spot's growth changes, so that no spot can slip between two steps.
-fn split_at_turning_points(time: Interval, spots: [Spot]) -> List<Interval> {
-  split_at(time, spots.flat_map(spot => spot.turning_points()))
+// Cuts a time wherever a spot's growth changes, so that no spot can slip between two steps, and
+// visits each part with the longest step that follows the star's face closely in it.
+fn each_smooth_part(star: Star, spots: [Spot], time: Interval, visit: fn(Interval, F64)) {
+  for part in split_at(time, spots.flat_map(spot => spot.turning_points())) {
+    step = spots.map(spot => min(spot.step(part), star.rotation.step())).min()
+    visit(part, step else F64.infinity())
+  }
 }
 
-fn Photometer.spot_losses(self, spots: [Spot], time: Interval) -> List<F64> {
-  if spots.is_empty() { return [] }
-
-  star = @setup.star
+fn spot_losses(star: Star, spots: [Spot], time: Interval) -> List<F64> {
   var losses = List.filled(spots.size, 0.0)
-  for part in split_at_turning_points(time, spots) {
-    each_point(part, star.rotation.step(), (instant, weight) => {
-      face = Face(star, spots, instant)
-      for at in 0..spots.size { losses[at] += weight * face.spot_loss(at) }
-    })
-  }
+  each_smooth_part(star, spots, time, (part, step) => each_point(part, step, (instant, weight) => {
+    face = Face(star, spots, instant)
+    for at in 0..spots.size { losses[at] += weight * face.spot_loss(at) }
+  }))
 
   losses
 }
 
-fn Photometer.transit_losses(
-  self,
-  transits: [Transit],
-  spots: [Spot],
-  time: Interval,
-) -> List<F64> {
+fn transit_losses(star: Star, transits: [Transit], spots: [Spot], time: Interval) -> List<F64> {
   if transits.is_empty() { return [] }
 
-  star = @setup.star
-  step = if spots.is_empty() { F64.infinity() } else { star.rotation.step() }
   var losses = List.filled(transits.size, 0.0)
-  for part in split_at_turning_points(time, spots) {
+  each_smooth_part(star, spots, time, (part, step) => {
     hidden = total_hidden(
       transits,
       part,
@@ -133,17 +129,23 @@ fn Photometer.transit_losses(
       (instant, body, nearer) => Face(star, spots, instant).hidden_light(body, nearer),
     )
     for at in 0..transits.size { losses[at] += hidden[at] }
-  }
+  })
 
   losses
 }
 
-fn eclipse_loss(found: Eclipse?, contacts: Interval, time: Interval) -> F64 {
+fn eclipse_loss(neighbor: Neighbor, crossing: Crossing, exposure: Interval) -> F64 {
+  found = if crossing.kind is :primary_eclipse {
+    neighbor.primary_eclipse()
+  } else {
+    neighbor.secondary_eclipse()
+  }
+
   eclipse = found else panic("the history only has the eclipses that the neighbor does")
-  transit = Transit { planet: eclipse.in_front, time: contacts }
+  transit = Transit { planet: eclipse.in_front, time: crossing.time }.counted_from(exposure.start)
   hidden = total_hidden(
     [transit],
-    time,
+    exposure.counted_from(exposure.start),
     F64.infinity(),
     (_, body, nearer) => hidden_light(eclipse.limb, body, nearer),
   )

@@ -29,6 +29,22 @@ pub fn Spot.growth(self, time: F64) -> F64 {
 // Returns the times at which its growth changes abruptly.
 pub fn Spot.turning_points(self) -> List<F64> { [@life.start, @peak_time, @life.end] }
 
+// Enough to follow a spot that grows or decays faster than the star turns.
+const steps_per_stage = 50.0
+
+// Returns the longest step that follows its growth closely, in a time between its turning points.
+pub fn Spot.step(self, time: Interval) -> F64 {
+  if not @life.overlaps(time) { return F64.infinity() }
+  stage = if time.start < @peak_time { @peak_time - @life.start } else { @life.end - @peak_time }
+
+  // A peak may be so close to the start that dividing would leave no step at all.
+  max(stage / steps_per_stage, F64.smallest_normal())
+}
+
+pub fn Spot.counted_from(self, origin: F64) -> Spot {
+  Spot { ..self, life: @life.counted_from(origin), peak_time: @peak_time - origin }
+}
+
 // How spots appear at random.
 pub data SpotActivity {
   // How many there are at a time, on average, over the whole star. If it's 0, the rest is ignored.

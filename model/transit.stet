@@ -2,11 +2,16 @@
 
 import ./calculus { each_point, split_at }
 import ./interval { Interval }
-import ./orbit { Planet }
+import ./orbit { Orbit, Planet }
 import ./silhouette { Silhouette }
 
 // A body, and the time of one of its crossings.
 pub data Transit { planet: Planet, time: Interval }
+
+pub fn Transit.counted_from(self, origin: F64) -> Transit {
+  orbit = Orbit { ..@planet.orbit, transit_time: @planet.orbit.transit_time - origin }
+  Transit { planet: Planet { ..@planet, orbit }, time: @time.counted_from(origin) }
+}
 
 // Enough for an error of about a millionth of the star's light as a planet enters or leaves.
 const steps_per_transit = 200.0

@@ -1,0 +1,118 @@
+// Tries systems at the ends of the accepted ranges, where rounding and degenerate geometry live.
+
+import random { Rng }
+import ../starspot { System }
+import ../model/chance { Range }
+import ../model/face { Star }
+import ../model/flares { Flare, FlareActivity }
+import ../model/interval { Interval }
+import ../model/limb { LimbDarkening }
+import ../model/neighbor { Companion, Neighbor }
+import ../model/orbit { Orbit, Planet }
+import ../model/rotation { Rotation }
+import ../model/setup { Exposure, Setup }
+import ../model/spots { Spot, SpotActivity }
+
+fn pick(edit rng: Rng, choices: [F64]) -> F64 { choices[rng.below(choices.size)] }
+
+fn odd_limb(edit rng: Rng) -> LimbDarkening {
+  (linear, quadratic) = [(0.0, 0.0), (1.0, 0.0), (0.0, 1.0), (2.0, -1.0)][rng.below(4)]
+  LimbDarkening { linear, quadratic }
+}
+
+fn odd_planet(edit rng: Rng, date: F64) -> Planet {
+  radius = pick(edit rng, [1e-3, 0.1, 1.0, 1e3])
+  eccentricity = pick(edit rng, [0.0, 0.5, 0.99])
+  orbit = Orbit {
+    period: pick(edit rng, [1e-3, 1.0, 1e7]),
+    transit_time: date,
+    semi_major_axis: pick(edit rng, [1e6, (1.0 + radius) * 1.000001 / (1.0 - eccentricity)]),
+    inclination: pick(edit rng, [0.0, 45.0, 90.0, 90.0, 180.0]),
+    eccentricity,
+    periastron: pick(edit rng, [-360.0, 0.0, 90.0, 270.0]),
+    obliquity: pick(edit rng, [0.0, 90.0, 360.0]),
+  }
+
+  Planet { radius, orbit }
+}
+
+fn odd_spot(edit rng: Rng, date: F64) -> Spot {
+  life = Interval {
+    start: date - pick(edit rng, [0.0, 0.002]),
+    end: date + pick(edit rng, [4e-9, 0.002]),
+  }
+
+  Spot {
+    life,
+    peak_time: pick(edit rng, [life.start, life.start.nextafter(life.end), date, life.end]),
+    latitude: pick(edit rng, [-90.0, 0.0, 45.0, 90.0]),
+    longitude: pick(edit rng, [-360.0, 0.0, 90.0, 180.0]),
+    radius: pick(edit rng, [0.01, 45.0, 90.0]),
+  }
+}
+
+fn odd_setup(edit rng: Rng, date: F64) -> Setup {
+  rotation = Rotation {
+    period: pick(edit rng, [1e-3, 1.0, 1e7]),
+    inclination: pick(edit rng, [0.0, 45.0, 90.0, 180.0]),
+    shear: pick(edit rng, [-1.0, 0.0, 1.0]),
+  }
+
+  flare = Flare {
+    peak_time: date,
+    width: pick(edit rng, [1e-5, 1.0]),
+    amplitude: pick(edit rng, [1e-6, 1e3]),
+    latitude: pick(edit rng, [0.0, 90.0]),
+    longitude: 0.0,
+  }
+
+  companion = Companion {
+    brightness: pick(edit rng, [0.0, 1e-9, 1e6]),
+    limb: odd_limb(edit rng),
+    body: odd_planet(edit rng, date),
+  }
+
+  Setup {
+    seed: rng.next(),
+    star: Star {
+      limb: odd_limb(edit rng),
+      rotation,
+      spot_contrast: pick(edit rng, [0.0, 0.0, 1.0]),
+    },
+    spot_activity: SpotActivity {
+      count: pick(edit rng, [0.0, 5e-324, 1.0]),
+      lifetime: 1e-3,
+      radius: Range { low: 0.01, high: 90.0 },
+      latitude: Range { low: 90.0, high: 90.0 },
+    },
+    placed_spots: List.filled_by(rng.below(3), _ => odd_spot(edit rng, date)),
+    flare_activity: FlareActivity {
+      per_day: pick(edit rng, [0.0, 5e-324, 10.0]),
+      amplitude: Range { low: 1e-6, high: 1e3 },
+      width: 1e-5,
+    },
+    placed_flares: [flare],
+    planets: List.filled_by(rng.below(3), _ => odd_planet(edit rng, date)),
+    neighbor: Neighbor {
+      brightness: pick(edit rng, [1e-9, 1e-9, 1e6]),
+      limb: odd_limb(edit rng),
+      companion,
+    },
+  }
+}
+
+test "no accepted system panics, or loses more light than it has" (seed: u64) {
+  set_time_limit(120s)
+  var rng = random.new(seed)
+  date = pick(edit rng, [0.0, 2_457_000.0, -9_999_999.0])
+  system = System(odd_setup(edit rng, date))
+  start = date - pick(edit rng, [0.0, 2e-9, 1e-5])
+  seen = system.observe([
+    Exposure { time: Interval { start, end: start + pick(edit rng, [4e-9, 2e-5]) } },
+  ])
+
+  left = 1.0
+    + seen.truth.shares[0].sum(share => if share.cause is :flare(_) { 0.0 } else { share.change })
+  expect seen.samples[0].flux.is_finite()
+  expect -1e-5 <= left <= 1.0
+}
