@@ -9,3 +9,5 @@ for program in hosts/c/*.c; do
 done
 
 dist/tests
+dist/demo | diff test/demo.expected -
+test "$(dist/demo --csv | wc -l)" -eq 1273
