@@ -11,3 +11,4 @@ done
 dist/tests
 dist/demo | diff test/demo.expected -
 test "$(dist/demo --csv | wc -l)" -eq 1273
+dist/survey 1460 48  # Four years of half-hour exposures.
