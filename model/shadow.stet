@@ -4,12 +4,11 @@
 import math { pi }
 import ./calculus { boundary }
 import ./interval { Interval }
-import ./ring { Arc, uncovered }
+import ./ring { Arc }
 import ./rotation { Parallel, Tilt }
 import ./silhouette { Silhouette }
 
-// The arcs of a circle of latitude that line up with a silhouette, and the rest. Both include the
-// far side.
+// The arcs of a circle of latitude that a silhouette hides, and the rest of its near side.
 pub data Shadow { inside: List<Arc> = [], outside: List<Arc> = [] }
 
 // The least step along the circle, in radians, which is also how closely an edge is found.
@@ -25,17 +24,18 @@ pub fn Shadow.new(body: Silhouette, parallel: Parallel) -> Shadow {
   (a, b, c) = (-2.0 * wide * body.x, -2.0 * above * high, (high * high - wide * wide) / 2.0)
 
   swing = (a * a + b * b).sqrt()
+  end = pi - parallel.far_side().half_width
   var shadow = Shadow {}
   if level.abs() >= swing + c.abs() {
-    shadow.add(level < 0.0, -pi, pi)
+    shadow.add(level < 0.0, -end, end)
     return shadow
   }
 
   // Its second derivative is at most `bend`, so each step goes as far as it can be sure that
   // there's no edge. The steps shrink quickly toward one, and no arc is too thin to be found.
   bend = swing + 4.0 * c.abs()
-  var start = -pi, longitude = -pi, is_inside = level - b + c < 0.0
-  while longitude < pi {
+  var start = -end, longitude = -end, is_inside = false
+  while longitude < end {
     (sin, cos) = (longitude.sin(), longitude.cos())
     excess = level + a * sin + b * cos + c * (cos * cos - sin * sin)
     if (excess < 0.0) != is_inside {
@@ -51,17 +51,18 @@ pub fn Shadow.new(body: Silhouette, parallel: Parallel) -> Shadow {
     )
   }
 
-  shadow.add(is_inside, start, pi)
+  shadow.add(is_inside, start, end)
   shadow
 }
 
 fn Shadow.add(edit self, is_inside: Bool, start: F64, end: F64) {
+  if start == end { return }
   edit arcs = if is_inside { @inside } else { @outside }
   arcs.push(Arc { middle: (start + end) / 2.0, half_width: (end - start) / 2.0 })
 }
 
 fn hides_part_of(body: Silhouette, parallel: Parallel) -> Bool {
-  Shadow(body, parallel).inside.any(arc => not uncovered(arc, [parallel.far_side()]).is_empty())
+  not Shadow(body, parallel).inside.is_empty()
 }
 
 // This finds a latitude to within 1e-6 radians, and a round edge has next to no area in that.

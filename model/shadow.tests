@@ -6,7 +6,7 @@ fn disk(x: F64, y: F64, radius: F64) -> Silhouette { Silhouette { x, y, z: 9.0, 
 
 type Tenths = Int where -9 <= it <= 9
 
-test "a point is in the shadow just when it lines up with the body" (
+test "a point is in the shadow just when it's on the near side, behind the body" (
   x: Tenths,
   y: Tenths,
   size: Tenths,
@@ -22,15 +22,17 @@ test "a point is in the shadow just when it lines up with the body" (
     point = parallel.point(longitude)
     excess = body.distance_to(point.x, point.y) - body.radius
     is_inside = shadow.inside.any(arc => arc.angles().has(longitude))
-    expect is_inside == (excess < 0.0) or excess.abs() < 1e-9
-    expect is_inside != shadow.outside.any(arc => arc.angles().has(longitude))
+    is_outside = shadow.outside.any(arc => arc.angles().has(longitude))
+    if excess.abs() < 1e-9 or point.z.abs() < 1e-9 { continue }  // It's on an edge.
+    expect is_inside == (point.z > 0.0 and excess < 0.0)
+    expect is_outside == (point.z > 0.0 and excess > 0.0)
   }
 }
 
 test "a very thin arc is found" {
   shadow = Shadow(disk(0.0, 0.000999999, 0.001), tilted(90.0).parallel(0.0))
-  expect shadow.inside.size == 2 + 1  // The far side's is cut in two by the seam.
-  expect shadow.inside.sum(arc => arc.half_width).is_near(2.0 * 2e-12.sqrt(), 1e-8)
+  expect shadow.inside.size == 1
+  expect shadow.inside.sum(arc => arc.half_width).is_near(2e-12.sqrt(), 1e-8)
 }
 
 test "the hidden latitudes reach the body's edges, or a pole" {
@@ -44,5 +46,7 @@ test "the hidden latitudes reach the body's edges, or a pole" {
 }
 
 test "a circle that only touches the body at its seam is outside it" {
+  expect Shadow(disk(0.0, 0.75, 0.25), tilted(0.0).parallel(pi / 3.0)).inside
+    .all(arc => arc.half_width < 1e-7)
   expect Shadow(disk(0.0, -0.9, 0.9), tilted(100.0).parallel(pi / 18.0)).inside.is_empty()
 }
