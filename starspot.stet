@@ -36,6 +36,16 @@ pub data Truth {
 pub data Observation { samples: List<Sample>, truth: Truth }
 
 export fn System.new(setup: Setup) -> System fails Problem {
+  // **Refused.** No planet gets in whose orbit is open, has no period or runs into the star.
+  claim if succeeds {
+    every planet in setup.planets {
+      planet.radius > 0.0
+        and planet.orbit.period > 0.0
+        and 0.0 <= planet.orbit.eccentricity < 1.0
+        and planet.orbit.semi_major_axis * (1.0 - planet.orbit.eccentricity) > 1.0 + planet.radius
+    }
+  }
+
   check_setup(setup)
   System { setup }
 }
@@ -60,6 +70,14 @@ export fn System.observe(self, schedule: [Exposure], noise_seed: u64 = 0) -> Obs
       and every at, sample in result.samples {
         identical(sample.flux, 1.0 + result.truth.shares[at].sum(share => share.change))
       }
+  }
+
+  // **Refused.** A schedule is accepted just when all of its exposures are possible.
+  claim succeeds == every exposure in schedule {
+    -1e7 <= exposure.time.start <= 1e7
+      and -1e7 <= exposure.time.end <= 1e7
+      and exposure.time.end - exposure.time.start >= 1e-9
+      and 0.0 <= exposure.noise <= 1e3
   }
 
   check_schedule(schedule)

@@ -36,7 +36,7 @@ fn check_angle(field: Str, degrees: F64) fails Problem {
 fn check_interval(time: Interval) fails Problem {
   check_time("start", time.start)
   check_time("end", time.end)
-  if time.length() < 1e-9 {
+  if not time.length() >= 1e-9 {
     fail Problem { field: "end", reason: "must be at least 1e-9 days after the start" }
   }
 }
@@ -136,7 +136,7 @@ fn check_planet(planet: Planet) fails Problem {
   check_angle("orbit.periastron", orbit.periastron)
   check_angle("orbit.obliquity", orbit.obliquity)
 
-  if orbit.semi_major_axis * (1.0 - orbit.eccentricity) <= 1.0 + planet.radius {
+  if not orbit.semi_major_axis * (1.0 - orbit.eccentricity) > 1.0 + planet.radius {
     fail Problem { field: "orbit", reason: "runs into the star" }
   }
 }
