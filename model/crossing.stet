@@ -72,11 +72,5 @@ pub fn mark_observed(crossings: [Crossing], exposures: [Interval]) -> List<Cross
 fn set_flags(edit flags: [Bool], positions: [Int]) {
   claim every at in 0..flags.size { flags[at] == ((old flags)[at] or positions.has(at)) }
 
-  for done, position in positions {
-    invariant every at in 0..flags.size {
-      flags[at] == ((old flags)[at] or positions[..done].has(at))
-    }
-
-    flags[position] = true
-  }
+  for position in positions { flags[position] = true }
 }

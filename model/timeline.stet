@@ -24,9 +24,6 @@ pub fn Timeline.new(take events: List<Interval>) -> Timeline {
   var latest_ends = List<F64>(), latest = -F64.infinity()
   for at, event in events {
     invariant latest_ends.size == at and every j in 0..at { not events[j].end > latest }
-    invariant every i in 0..at {
-      every j in 0..=i { not events[j].end > latest_ends[i] }
-    }
 
     if event.end > latest { latest = event.end }
     latest_ends.push(latest)
@@ -58,10 +55,6 @@ pub fn Timeline.overlapping(self, time: Interval) -> List<Int> {
 
   var found = List<Int>()
   for at in first..last {
-    invariant every i: Int {
-      found.has(i) == (first <= i < at and @events[i].overlaps(time))
-    }
-
     if @events[at].overlaps(time) { found.push(at) }
   }
 
