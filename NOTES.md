@@ -12,3 +12,15 @@
 4. A crossing counts as observed if an exposure overlaps it, and only then.
 5. The recorded causes of a sample add up to it, so no dip goes unexplained.
 6. An impossible star, orbit or exposure is refused with a reason, and never turned into a light curve.
+
+## Other rules that a user would notice
+- Where planets overlap, the nearest is charged for the patch. Where spots overlap, the oldest is.
+- A spot's share ignores planets, so the bump from crossing a spot shows in the planet's share.
+- All spots have one contrast, and the same limb darkening as the clear surface. There are no bright regions and no activity cycle.
+- A random spot spends a fifth of its life growing. The star has been active forever, so no date is special.
+- A random flare erupts from the center of a spot, chosen by area, or from anywhere if there's no spot. So changing the spots moves the flares, and keeps their times and amplitudes.
+- A flare is a point. It's foreshortened, and unseen on the far side or behind a planet. What a planet hides of it comes off the flare's share.
+- Planets give no light and don't pull on each other or on the star, and light takes no time to travel. The same goes for the neighbor's companion, except that it may shine.
+- Noise is Gaussian, and depends on the two seeds and the exposure's start and end. Two exposures with the same times get the same draw. Noise can take a flux below zero.
+- A cause that changed nothing in a sample has no share in it, even if it's an observed crossing.
+- Ranges that come from the arithmetic and not from physics: times are within 10 million days of zero, an exposure lasts at least 1e-9 days, eccentricity is at most 0.99, and the equator may lap the poles at most 1,000 times in a spot's life.
