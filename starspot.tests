@@ -69,6 +69,19 @@ test "a spot dims the star once a turn, and makes a bump in a transit" {
   expect seen.samples[2].flux.is_near(1.0 - spot_loss, 1e-6)
 }
 
+test "where spots overlap, the oldest is charged, whichever peaks first or is placed first" {
+  older = Spot { ..steady_spot, peak_time: 1.0001, radius: 5.0 }
+  younger = Spot { ..steady_spot, life: Interval { start: -9e5, end: 2e5 } }
+  placed_spots = if each(true, false) { [older, younger] } else { [younger, older] }
+  seen = System(Setup { star: even, placed_spots }).observe([around(1.0)])
+  (inner, outer) = (5.0.to_radians().sin().powi(2), 10.0.to_radians().sin().powi(2))
+
+  expect seen.truth.spots == [older, younger]
+  expect seen.truth.shares[0].map(share => share.cause) == [:spot(0), :spot(1)]
+  expect seen.truth.shares[0][0].change.is_near(-0.75 * inner, 1e-8)
+  expect seen.truth.shares[0][1].change.is_near(-0.75 * (outer - inner), 1e-8)
+}
+
 test "a spot whose whole life is inside an exposure still dims it" {
   brief = Spot { ..steady_spot, life: Interval { start: 0.9999, end: 1.0003 }, radius: 1.0 }
   seen = System(Setup { star: even, placed_spots: [brief] }).observe([exposure(0.0, 2.0)])
@@ -114,6 +127,28 @@ test "a flare brightens the exposures that it overlaps" {
   expect seen.samples[1].flux.is_near(1.0 + 0.5 * 0.001 * 1.827 / 0.1, 1e-5)
 }
 
+// It's over before a planet that's at the star's center at its peak has moved off it.
+fn flash(peak_time: F64, latitude: F64) -> Flare {
+  Flare { ..brief_flare, peak_time, latitude, width: 1e-4 }
+}
+
+test "a flare doesn't shine through a planet" {
+  date = each(1.0, 2_457_001.0)
+  seen = System(Setup { ..plain, placed_flares: [flash(date, 0.0)] }).observe([around(date)])
+  expect seen.truth.flares.size == 1
+  expect seen.truth.shares[0].map(share => share.cause) == [:crossing(0)]
+}
+
+test "a planet hides nothing of a flare that it's beside or behind" {
+  flare = each(flash(1.0, 7.0), flash(3.0, 0.0))
+  schedule = [around(flare.peak_time)]
+  alone = System(Setup { star: even, placed_flares: [flare] }).observe(schedule).truth.shares[0]
+  shares = System(Setup { ..plain, placed_flares: [flare] }).observe(schedule).truth.shares[0]
+
+  share = shares.first_where(share => share.cause is :flare(0)) else panic("the flare is seen")
+  expect share.change > 0.04 and share.change.is_near(alone[0].change, 1e-8)
+}
+
 test "a neighbor's light makes every dip and flare shallower" {
   setup = Setup { ..plain, placed_spots: [steady_spot], placed_flares: [brief_flare] }
   schedule = [around(each(1.0, 2.0, 6.0, 11.0))]
@@ -139,6 +174,38 @@ test "a faint eclipsing binary looks like a planet, but for its secondary eclips
   expect seen.truth.crossings.map(crossing => (crossing.kind, crossing.number))
     == [(:primary_eclipse, 0), (:secondary_eclipse, 0)]
   expect seen.truth.shares[2].map(share => share.cause) == [:crossing(1)]
+}
+
+// Returns the part of a star's light that's within half its radius, under a linear darkening law.
+fn central_light(linear: F64) -> F64 {
+  mu = 0.75.sqrt()
+  ((1.0 - linear) * (1.0 - mu.powi(2)) / 2.0 + linear * (1.0 - mu.powi(3)) / 3.0)
+    / ((1.0 - linear) / 2.0 + linear / 3.0)
+}
+
+test "an eclipse goes by the limb darkening of the star that's eclipsed" {
+  // In each case, the star in front is half the size of the one behind.
+  (radius, time, lost) =
+    each((0.5, 1.0, 0.04 * central_light(0.3)), (2.0, 3.0, 0.002 * central_light(0.9)))
+
+  neighbor = Neighbor {
+    ..binary,
+    limb: LimbDarkening { linear: 0.3, quadratic: 0.0 },
+    companion: Companion {
+      ..companion,
+      limb: LimbDarkening { linear: 0.9, quadratic: 0.0 },
+      body: Planet { ..jupiter, radius },
+    },
+  }
+
+  seen = System(Setup { star: even, neighbor }).observe([exposure(time - 1e-6, time + 1e-6)])
+  expect seen.samples[0].flux.is_near(1.0 - lost / 1.042, 1e-10)
+}
+
+test "the neighbor's eclipse hides nothing of the star's flare" {
+  setup = Setup { star: even, placed_flares: [flash(1.0, 0.0)], neighbor: binary }
+  seen = System(setup).observe([around(1.0)])
+  expect seen.truth.shares[0].map(share => share.cause) == [:crossing(0), :flare(0)]
 }
 
 test "a neighbor's planet has no secondary eclipse" {
