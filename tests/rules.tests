@@ -4,7 +4,7 @@ import math { pi }
 import ../starspot { Observation, System }
 import ../model/chance { Range }
 import ../model/face { Star }
-import ../model/flares { FlareActivity }
+import ../model/flares { Flare, FlareActivity }
 import ../model/interval { Interval }
 import ../model/limb { LimbDarkening }
 import ../model/neighbor { Companion, Neighbor }
@@ -13,9 +13,33 @@ import ../model/photometry { Share }
 import ../model/plain { brightness_at, sum_over_disk }
 import ../model/rotation { Rotation }
 import ../model/setup { Exposure, Setup }
-import ../model/spots { SpotActivity }
+import ../model/spots { Spot, SpotActivity }
 
 const sunlike = LimbDarkening { linear: 0.4, quadratic: 0.26 }
+
+// They overlap, and are born together, so only their order says which is charged.
+const placed_spots: List<Spot> = [
+  Spot {
+    life: Interval { start: -1.5, end: 1.2 },
+    peak_time: 0.5,
+    latitude: -8.0,
+    longitude: 90.0,
+    radius: 14.0,
+  },
+  Spot {
+    life: Interval { start: -1.5, end: 2.1 },
+    peak_time: -0.5,
+    latitude: -2.0,
+    longitude: -80.0,
+    radius: 9.0,
+  },
+]
+
+// Each is in view from its start to its end.
+const placed_flares: List<Flare> = [
+  Flare { peak_time: 1.5, width: 0.02, amplitude: 0.05, latitude: 40.0, longitude: -70.0 },
+  Flare { peak_time: -0.02, width: 0.004, amplitude: 0.02, latitude: 6.0, longitude: -5.0 },
+]
 
 // The planets cross together at day 0, and again every 3 days.
 fn busy(seed: u64) -> Setup {
@@ -42,11 +66,13 @@ fn busy(seed: u64) -> Setup {
       radius: Range { low: 4.0, high: 20.0 },
       latitude: Range { low: 0.0, high: 30.0 },
     },
+    placed_spots,
     flare_activity: FlareActivity {
       per_day: 4.0,
       amplitude: Range { low: 0.002, high: 0.1 },
       width: 0.01,
     },
+    placed_flares,
     planets: [Planet { radius: 0.15, orbit: inner }, Planet { radius: 0.1, orbit: outer }],
     neighbor: Neighbor {
       brightness: 0.3,
@@ -99,6 +125,32 @@ test "an exposure measures the same, to the bit, in any schedule" (
     == alone.truth.shares[0].map(share => describe(alone, share))
 }
 
+// Generated exposures seldom land on an event's first or last moments, where it's easiest to lose.
+test "the first and last moments of every event look the same alone as in a long schedule" {
+  system = System(busy(each(1, 2)))
+  whole = system.observe(schedule_of([(-300, 1), (300, 4)])).truth
+  expect placed_spots.all(spot => whole.spots.has(spot))
+  expect placed_flares.all(flare => whole.flares.has(flare))
+
+  events = whole.spots.map(spot => spot.life)
+    + whole.flares.map(flare => flare.time())
+    + whole.crossings.map(crossing => crossing.time)
+  schedule = events
+    .flat_map(event => [event.start, event.end - 1e-4])
+    .map(start => Exposure { time: Interval { start, end: start + 1e-4 } })
+  among = system.observe(schedule)
+
+  for at, exposure in schedule {
+    alone = system.observe([exposure])
+    expect alone.truth.spots == among.truth.spots.filter(spot => is_spanned(spot.life, [exposure]))
+    expect alone.truth.flares
+      == among.truth.flares.filter(flare => is_spanned(flare.time(), [exposure]))
+    expect alone.truth.crossings
+      == among.truth.crossings.filter(crossing => is_spanned(crossing.time, [exposure]))
+    expect alone.samples[0] == among.samples[at]
+  }
+}
+
 test "every schedule sees a part of the same history" (seed: u64, first: Start, others: Slots) {
   system = System(busy(seed))
   schedule = schedule_of(others + [(first, 1)])
@@ -145,6 +197,7 @@ test "planets and flares don't change the spots" (seed: u64) {
   bare = Setup {
     ..busy(seed),
     flare_activity: FlareActivity {},
+    placed_flares: [],
     planets: [],
     neighbor: Neighbor {},
   }
@@ -169,6 +222,7 @@ test "samples are what a plain picture shows, with the truth's spots on it" {
   setup = Setup {
     ..busy(each(1, 2, 3)),
     flare_activity: FlareActivity {},
+    placed_flares: [],
     neighbor: Neighbor { brightness: 0.3 },
   }
 
