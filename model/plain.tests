@@ -3,6 +3,9 @@
 
 import math { pi }
 import ./face { Star }
+import ./flares { Flare }
+import ./limb { LimbDarkening }
+import ./orbit { Orbit }
 import ./spots { Spot }
 
 // Whether the point that's now at this latitude and longitude is in the spot. It's carried back to
@@ -37,9 +40,53 @@ pub fn brightness_at(star: Star, spots: [Spot], time: F64, x: F64, y: F64) -> F6
   (latitude, longitude) = (north.atan2(x.hypot(forward)), x.atan2(forward))
   is_dark = spots.any(spot => is_in_spot(star, spot, time, latitude, longitude))
 
-  (u1, u2) = (star.limb.linear, star.limb.quadratic)
-  clear = (1.0 - u1 * (1.0 - z) - u2 * (1.0 - z) * (1.0 - z)) / (pi * (1.0 - u1 / 3.0 - u2 / 6.0))
-  if is_dark { clear * star.spot_contrast } else { clear }
+  clear_brightness(star.limb, x, y) * if is_dark { star.spot_contrast } else { 1.0 }
+}
+
+// The same, for a star without spots.
+pub fn clear_brightness(limb: LimbDarkening, x: F64, y: F64) -> F64 {
+  if x * x + y * y >= 1.0 { return 0.0 }
+
+  (u1, u2, slant) = (limb.linear, limb.quadratic, 1.0 - (1.0 - x * x - y * y).sqrt())
+  (1.0 - u1 * slant - u2 * slant * slant) / (pi * (1.0 - u1 / 3.0 - u2 / 6.0))
+}
+
+// A place on the sky. Its z points at the observer.
+pub data Place { x: F64, y: F64, z: F64 }
+
+// Follows an orbit by its true anomaly, and solves Kepler's equation by halving.
+pub fn place_on(orbit: Orbit, time: F64) -> Place {
+  (e, periastron) = (orbit.eccentricity, orbit.periastron.to_radians())
+  stretch = ((1.0 + e) / (1.0 - e)).sqrt()
+  at_transit = 2.0 * (((pi / 2.0 - periastron) / 2.0).tan() / stretch).atan()
+  mean = at_transit - e * at_transit.sin() + 2.0 * pi * (time - orbit.transit_time) / orbit.period
+
+  var low = mean - 1.0, high = mean + 1.0
+  for _ in 0..50 {
+    middle = (low + high) / 2.0
+    if middle - e * middle.sin() < mean { low = middle } else { high = middle }
+  }
+
+  phase = periastron + 2.0 * (stretch * (low / 2.0).tan()).atan()
+  distance = orbit.semi_major_axis * (1.0 - e * low.cos())
+  (tilt, turn) = (orbit.inclination.to_radians(), orbit.obliquity.to_radians())
+  (x, y) = (-distance * phase.cos(), -distance * phase.sin() * tilt.cos())
+  Place {
+    x: x * turn.cos() - y * turn.sin(),
+    y: x * turn.sin() + y * turn.cos(),
+    z: distance * phase.sin() * tilt.sin(),
+  }
+}
+
+pub fn place_of_flare(star: Star, flare: Flare, time: F64) -> Place {
+  (latitude, tilt) = (flare.latitude.to_radians(), star.rotation.inclination.to_radians())
+  longitude = flare.longitude.to_radians() + rate(star, latitude) * (time - flare.peak_time)
+  forward = latitude.cos() * longitude.cos()
+  Place {
+    x: latitude.cos() * longitude.sin(),
+    y: latitude.sin() * tilt.sin() - forward * tilt.cos(),
+    z: latitude.sin() * tilt.cos() + forward * tilt.sin(),
+  }
 }
 
 // Adds up f over a disk, at points that are spread like a sunflower's seeds.
