@@ -6,12 +6,15 @@ import ./model/flares { Flare }
 import ./model/history { history_during }
 import ./model/interval { Interval }
 import ./model/photometry { Photometer, Share }
+import ./model/possible { is_possible }
 import ./model/setup { Exposure, Setup }
 import ./model/spots { Spot }
 
 // A star, its planets and its whole history. Nothing changes it once it's made, so several threads
 // may observe it at once.
 pub type System { setup: Setup }
+  // **Refused.** However a system was made, its setup is a possible one.
+  claim is_possible(@setup)
 
 // What the telescope measured in one exposure.
 pub data Sample {
@@ -36,6 +39,10 @@ pub data Truth {
 pub data Observation { samples: List<Sample>, truth: Truth }
 
 export fn System.new(setup: Setup) -> System fails Problem {
+  // **Refused.** A setup is accepted just when all of it is possible, and is then kept as it is.
+  claim succeeds == is_possible(setup)
+  claim if succeeds { identical(result.setup, setup) }
+
   // **Refused.** No planet gets in whose orbit is open, has no period or runs into the star.
   claim if succeeds {
     every planet in setup.planets {
@@ -44,6 +51,12 @@ export fn System.new(setup: Setup) -> System fails Problem {
         and 0.0 <= planet.orbit.eccentricity < 1.0
         and planet.orbit.semi_major_axis * (1.0 - planet.orbit.eccentricity) > 1.0 + planet.radius
     }
+  }
+
+  // **Refused.** No star gets in that has no period, or whose spots are brighter than it is or
+  // darker than black.
+  claim if succeeds {
+    setup.star.rotation.period > 0.0 and 0.0 <= setup.star.spot_contrast <= 1.0
   }
 
   check_setup(setup)

@@ -256,6 +256,22 @@ test "an impossible planet is refused by name" {
     == "planets[1].{field}"
 }
 
+test "an impossible star is refused by name" {
+  (star, field) = each(
+    (Star { ..even, rotation: Rotation { period: 0.0 } }, "rotation.period"),
+    (Star { ..even, rotation: Rotation { period: F64.nan() } }, "rotation.period"),
+    (
+      Star { ..even, rotation: Rotation { period: 1.0, inclination: 181.0 } },
+      "rotation.inclination",
+    ),
+    (Star { ..even, rotation: Rotation { period: 1.0, shear: 1.1 } }, "rotation.shear"),
+    (Star { ..even, spot_contrast: -0.1 }, "spot_contrast"),
+    (Star { ..even, spot_contrast: 1.1 }, "spot_contrast"),
+  )
+
+  expect refusal(Setup { star }) == "star.{field}"
+}
+
 test "the disk has to dim toward its edge, and no further than black" {
   (linear, quadratic, field) = each(
     (-0.1, 0.0, "star.limb.linear"),

@@ -1,4 +1,4 @@
-// Refuses impossible input. All the ranges are here, and each of them also keeps out NaN.
+// Refuses impossible input. Each range also keeps out NaN, and possible.stet has to agree with it.
 
 import ./chance { Range }
 import ./face { Star }
@@ -7,6 +7,7 @@ import ./interval { Interval }
 import ./limb { LimbDarkening }
 import ./neighbor { Neighbor }
 import ./orbit { Planet }
+import ./possible
 import ./rotation { Rotation }
 import ./setup { Exposure, Setup }
 import ./spots { Spot, SpotActivity }
@@ -52,6 +53,8 @@ fn check_part(name: Str, check: fn() fails Problem) fails Problem {
 }
 
 fn check_each<T>(name: Str, items: [T], check: fn(T) fails Problem) fails Problem {
+  claim succeeds == every item in items { check(item) succeeds }
+
   for at, item in items {
     check(item) catch problem {
       fail Problem { ..problem, field: "{name}[{at}].{problem.field}" }
@@ -68,6 +71,8 @@ fn check_limb(limb: LimbDarkening) fails Problem {
 }
 
 fn check_star(star: Star) fails Problem {
+  claim succeeds == possible.is_possible_star(star)
+
   check_part("limb", () => check_limb(star.limb))
   check_range("rotation.period", star.rotation.period, 1e-3, max_days)
   check_range("rotation.inclination", star.rotation.inclination, 0.0, 180.0)
@@ -86,6 +91,8 @@ fn check_winding(field: Str, lifetime: F64, rotation: Rotation) fails Problem {
 }
 
 fn check_spot(spot: Spot, rotation: Rotation) fails Problem {
+  claim succeeds == possible.is_possible_spot(spot, rotation)
+
   check_part("life", () => check_interval(spot.life))
   check_winding("life", spot.life.length(), rotation)
   check_range("peak_time", spot.peak_time, spot.life.start, spot.life.end)
@@ -95,6 +102,8 @@ fn check_spot(spot: Spot, rotation: Rotation) fails Problem {
 }
 
 fn check_spot_activity(activity: SpotActivity, rotation: Rotation) fails Problem {
+  claim succeeds == possible.is_possible_spot_activity(activity, rotation)
+
   check_range("count", activity.count, 0.0, 1000.0)
   if activity.count == 0.0 { return }
 
@@ -110,6 +119,8 @@ const max_amplitude = 1e3
 fn check_width(days: F64) fails Problem { check_range("width", days, 1e-5, 1.0) }
 
 fn check_flare(flare: Flare) fails Problem {
+  claim succeeds == possible.is_possible_flare(flare)
+
   check_time("peak_time", flare.peak_time)
   check_width(flare.width)
   check_range("amplitude", flare.amplitude, min_amplitude, max_amplitude)
@@ -118,6 +129,8 @@ fn check_flare(flare: Flare) fails Problem {
 }
 
 fn check_flare_activity(activity: FlareActivity) fails Problem {
+  claim succeeds == possible.is_possible_flare_activity(activity)
+
   check_range("per_day", activity.per_day, 0.0, 1000.0)
   if activity.per_day == 0.0 { return }
 
@@ -126,6 +139,8 @@ fn check_flare_activity(activity: FlareActivity) fails Problem {
 }
 
 fn check_planet(planet: Planet) fails Problem {
+  claim succeeds == possible.is_possible_planet(planet)
+
   orbit = planet.orbit
   check_range("radius", planet.radius, 1e-3, 1e3)
   check_range("orbit.period", orbit.period, 1e-3, max_days)
@@ -146,6 +161,8 @@ fn check_brightness(brightness: F64) fails Problem {
 }
 
 fn check_neighbor(neighbor: Neighbor) fails Problem {
+  claim succeeds == possible.is_possible_neighbor(neighbor)
+
   check_brightness(neighbor.brightness)
   check_part("limb", () => check_limb(neighbor.limb))
   companion = neighbor.companion else return
@@ -161,6 +178,8 @@ fn check_neighbor(neighbor: Neighbor) fails Problem {
 }
 
 pub fn check_setup(setup: Setup) fails Problem {
+  claim succeeds == possible.is_possible(setup)
+
   rotation = setup.star.rotation
   check_part("star", () => check_star(setup.star))
   check_part("spot_activity", () => check_spot_activity(setup.spot_activity, rotation))
