@@ -98,6 +98,10 @@ pub fn Planet.swapped_with_star(self) -> Planet {
 pub fn Planet.silhouette(self, time: F64) -> Silhouette? {
   // **Nothing from behind.**
   claim (result is not none) == (@orbit.position(time).z > 0.0)
+  claim if result is some(outline) {
+    place = @orbit.position(time)
+    identical(outline, Silhouette { x: place.x, y: place.y, z: place.z, radius: @radius })
+  }
 
   place = @orbit.position(time)
   if place.z > 0.0 {

@@ -2,6 +2,7 @@
 
 import ./calculus { each_point, split_at }
 import ./interval { Interval }
+import ./layers { nearer_than }
 import ./orbit { Orbit, Planet }
 import ./silhouette { Silhouette }
 
@@ -27,7 +28,7 @@ pub fn split_at_contacts(exposure: Interval, transits: [Transit]) -> List<Interv
 }
 
 // Returns the light that one of the planets hides at an instant. `light_behind` is given its
-// outline and those of the nearer planets. Of two at the same distance, the first counts as nearer.
+// outline and those of the nearer planets.
 fn hidden_by(
   planets: [Planet],
   at: Size,
@@ -39,15 +40,21 @@ fn hidden_by(
   // **Nothing from behind.**
   claim if planets[at].orbit.position(time).z <= 0.0 { result == 0.0 }
 
-  body = planets[at].silhouette(time) else return 0.0
-  var nearer = List<Silhouette>()
-  for other_at, planet in planets {
-    if other_at == at { continue }
-    other = planet.silhouette(time) else continue
-    if other.z > body.z or (other.z == body.z and other_at < at) { nearer.push(other) }
+  // **Darkened once.** A planet in front is charged for what the nearer ones leave.
+  claim if planets[at].silhouette(time) is some(body) {
+    identical(result, light_behind(time, body, nearer_than(outlines_of(planets, time), at)))
   }
 
-  light_behind(time, body, nearer)
+  outlines = outlines_of(planets, time)
+  body = outlines[at] else return 0.0
+  light_behind(time, body, nearer_than(outlines, at))
+}
+
+fn outlines_of(planets: [Planet], time: F64) -> List<Silhouette?> {
+  claim result.size == planets.size
+  claim every at, planet in planets { identical(result[at], planet.silhouette(time)) }
+
+  planets.map(planet => planet.silhouette(time))
 }
 
 // Returns the light that each transit hides in all of this time, in days of the star's full light.
