@@ -1,7 +1,10 @@
 // When and where flares erupt, and how bright they are.
 
+part proofs/flares
+
 import random
 import vectors { Vec3 }
+import ./all_time { in_all_time, max_cell }
 import ./chance { Arrivals, Range }
 import ./interval { Interval }
 import ./patch { longitude_of }
@@ -23,9 +26,11 @@ pub data Flare {
 // By now it has faded to 4 millionths of its peak.
 const widths_to_fade = 40.0
 
-pub fn Flare.time(self) -> Interval {
-  Interval { start: @peak_time - @width, end: @peak_time + widths_to_fade * @width }
+fn time_alight(peak_time: F64, width: F64) -> Interval {
+  Interval { start: peak_time - width, end: peak_time + widths_to_fade * width }
 }
+
+pub fn Flare.time(self) -> Interval { time_alight(@peak_time, @width) }
 
 pub fn Flare.counted_from(self, origin: F64) -> Flare {
   Flare { ..self, peak_time: @peak_time - origin }
@@ -59,44 +64,72 @@ fn FlareActivity.width_of(self, amplitude: F64) -> F64 {
   @width * (amplitude / @amplitude.low).cbrt()
 }
 
-// Returns the random flares that are alight at some time in the span. `spots_at` gives the spots
-// that are alive at a time.
-pub fn FlareActivity.flares_during(
-  self,
-  seed: u64,
-  span: Interval,
-  rotation: Rotation,
-  spots_at: fn(F64) -> List<Spot>,
-) -> List<Flare> {
+// A random flare that has no site yet. Finding one takes the spots, so it waits until it's needed.
+pub data Eruption { peak_time: F64, width: F64, amplitude: F64, site_seed: u64 }
+
+// Returns the flare, given the spots that are alive at its peak.
+pub fn Eruption.flare(self, spots: [Spot], rotation: Rotation) -> Flare {
+  (latitude, longitude) = draw_site(@site_seed, spots, rotation, @peak_time)
+  Flare { peak_time: @peak_time, width: @width, amplitude: @amplitude, latitude, longitude }
+}
+
+pub fn Eruption.time(self) -> Interval { time_alight(@peak_time, @width) }
+
+fn FlareActivity.peaks(self, seed: u64) -> Arrivals {
+  Arrivals { seed, stream: :flares, per_day: @per_day, cell_days: 1.0 }
+}
+
+fn FlareActivity.widest(self) -> F64 { @width_of(@amplitude.high) }
+
+// Returns the eruptions that peak in a cell of time.
+fn FlareActivity.peaking_in(self, seed: u64, cell: Int) -> List<Eruption> {
+  require -max_cell <= cell < max_cell
+
+  claim every eruption in result { is_from_cell(eruption, cell, @widest()) }
+
+  inverses = Range { low: 1.0 / @amplitude.high, high: 1.0 / @amplitude.low }
+  widest = @widest()
+
+  var eruptions = List<Eruption>()
+  @peaks(seed).each_in(cell, (peak_time, edit rng) => {
+    invariant every eruption in eruptions { is_from_cell(eruption, cell, widest) }
+
+    amplitude = 1.0 / inverses.draw_evenly(edit rng)
+    width = @width_of(amplitude)
+
+    // A wider one could be missed by a span that it reaches. A proof can't follow a cube root.
+    if not 0.0 <= width <= widest + 0.001 { panic("no flare is wider than the brightest") }
+    eruptions.push(Eruption { peak_time, width, amplitude, site_seed: rng.next() })
+  })
+
+  eruptions
+}
+
+// Every random flare that the star ever has.
+pub spec fn FlareActivity.all_eruptions(self, seed: u64) -> List<Eruption> {
+  if @per_day == 0.0 { [] } else { in_all_time(cell => @eruptions_in(seed, cell)) }
+}
+
+// Returns the random flares that are alight at some time in the span.
+pub fn FlareActivity.eruptions_during(self, seed: u64, span: Interval) -> List<Eruption> {
+  require @per_day == 0.0 or 0.0 <= @widest() <= 1e4
+  claim identical(result, @all_eruptions(seed).filter(eruption => eruption.time().overlaps(span)))
+
   if @per_day == 0.0 { return [] }
 
-  peaks = Arrivals { seed, stream: :flares, per_day: @per_day, cell_days: 1.0 }
-  widest = @width_of(@amplitude.high)
-  inverses = Range { low: 1.0 / @amplitude.high, high: 1.0 / @amplitude.low }
+  widest = @widest()
+  (first, last) = @peaks(seed)
+    .cells_around(Interval { start: span.start - widths_to_fade * widest, end: span.end + widest })
+  var eruptions = List<Eruption>()
+  for cell in first..last + 1 {
+    invariant identical(eruptions, @found(seed, span, first, cell))
 
-  var flares = List<Flare>()
-  peaks.each(
-    Interval { start: span.start - widths_to_fade * widest, end: span.end + widest },
-    (peak_time, edit rng) => {
-      amplitude = 1.0 / inverses.draw_evenly(edit rng)
-      flare = Flare {
-        peak_time,
-        width: @width_of(amplitude),
-        amplitude,
-        latitude: 0.0,
-        longitude: 0.0,
-      }
+    eruptions.append(@peaking_in(seed, cell).filter(eruption => eruption.time().overlaps(span)))
+    proof finds_one_more(self, seed, span, first, cell)
+  }
 
-      // Its site has a generator of its own, so that skipping it doesn't change the later flares.
-      site_seed = rng.next()
-      if flare.time().overlaps(span) {
-        (latitude, longitude) = draw_site(site_seed, spots_at(peak_time), rotation, peak_time)
-        flares.push(Flare { ..flare, latitude, longitude })
-      }
-    },
-  )
-
-  flares
+  proof finds_all(self, seed, span, first, last)
+  eruptions
 }
 
 // Returns a latitude and a longitude. A flare erupts from the center of a spot, which is chosen by

@@ -17,7 +17,7 @@ fn spot_at(latitude: F64, radius: F64) -> Spot {
 }
 
 fn during(seed: u64, start: F64, end: F64, spots: [Spot]) -> List<Flare> {
-  active.flares_during(seed, Interval { start, end }, turning, _ => spots)
+  active.eruptions_during(seed, Interval { start, end }).map(each => each.flare(spots, turning))
 }
 
 test "a flare rises fast, fades slowly, and is about as wide as it says" {

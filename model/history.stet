@@ -1,8 +1,11 @@
 // What happens in a system over a span of time. Nothing here knows of the observing schedule.
 
+part proofs/history
+
 import ./crossing { Crossing, crossings_during }
-import ./flares { Flare }
+import ./flares { Eruption, Flare }
 import ./interval { Interval }
+import ./order { during, put_in_order }
 import ./setup { Setup }
 import ./spots { Spot }
 
@@ -21,20 +24,44 @@ pub fn history_during(setup: Setup, span: Interval) -> History {
   History { spots: spots_during(setup, span), flares: flares_during(setup, span), crossings }
 }
 
+// Every spot that the star ever has.
+pub spec fn all_spots(setup: Setup) -> List<Spot> {
+  setup.placed_spots + setup.spot_activity.all_spots(setup.seed)
+}
+
 fn spots_during(setup: Setup, span: Interval) -> List<Spot> {
+  claim identical(result, during(all_spots(setup), life_of, span))
+
   placed = setup.placed_spots.filter(spot => spot.life.overlaps(span))
-  (placed + setup.spot_activity.spots_during(setup.seed, span)).sorted_by(spot => spot.life.start)
+  drawn = setup.spot_activity.spots_during(setup.seed, span)
+  prove identical(placed + drawn, all_spots(setup).filter(spot => spot.life.overlaps(span)))
+  put_in_order(placed + drawn, life_of)
+}
+
+// Every flare that the star ever has.
+pub spec fn all_flares(setup: Setup) -> List<Flare> {
+  setup.placed_flares
+    + setup.flare_activity.all_eruptions(setup.seed).map(each => sited(setup, each))
 }
 
 fn flares_during(setup: Setup, span: Interval) -> List<Flare> {
-  placed = setup.placed_flares.filter(flare => flare.time().overlaps(span))
+  claim identical(result, during(all_flares(setup), flare => flare.time(), span))
 
-  // A flare that peaked before the span may have come from a spot that's gone by then.
-  drawn = setup.flare_activity.flares_during(
-    setup.seed,
-    span,
-    setup.star.rotation,
-    time => spots_during(setup, Interval { start: time, end: time }),
-  )
-  (placed + drawn).sorted_by(flare => flare.time().start)
+  placed = setup.placed_flares.filter(flare => flare.time().overlaps(span))
+  eruptions = setup.flare_activity.eruptions_during(setup.seed, span)
+  drawn = eruptions.map(eruption => flare_of(setup, eruption))
+  prove identical(drawn, eruptions.map(each => sited(setup, each)))
+  proof siting_keeps_times(setup, setup.flare_activity.all_eruptions(setup.seed), span)
+  prove identical(placed + drawn, all_flares(setup).filter(flare => flare.time().overlaps(span)))
+  put_in_order(placed + drawn, flare => flare.time())
 }
+
+// A flare that peaked before a span may have come from a spot that's gone by then.
+fn flare_of(setup: Setup, eruption: Eruption) -> Flare {
+  claim identical(result.time(), eruption.time())
+
+  peak = Interval { start: eruption.peak_time, end: eruption.peak_time }
+  eruption.flare(spots_during(setup, peak), setup.star.rotation)
+}
+
+fn life_of(spot: Spot) -> Interval { spot.life }

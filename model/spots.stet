@@ -1,5 +1,8 @@
 // Where and when spots are born, and how they grow and decay.
 
+part proofs/spots
+
+import ./all_time { in_all_time, max_cell }
 import ./chance { Arrivals, Range }
 import ./interval { Interval }
 
@@ -64,34 +67,61 @@ pub fn SpotActivity.lifetimes(self) -> Range {
   Range { low: 0.5 * @lifetime, high: 1.5 * @lifetime }
 }
 
-// Returns the random spots that are alive at some time in the span.
-pub fn SpotActivity.spots_during(self, seed: u64, span: Interval) -> List<Spot> {
-  if @count == 0.0 { return [] }
+fn SpotActivity.births(self, seed: u64) -> Arrivals {
+  Arrivals { seed, stream: :spots, per_day: @count / @lifetime, cell_days: @lifetime / 4.0 }
+}
 
-  births = Arrivals {
-    seed,
-    stream: :spots,
-    per_day: @count / @lifetime,
-    cell_days: @lifetime / 4.0,
-  }
+// Returns the random spots that are born in a cell of time.
+fn SpotActivity.born_in(self, seed: u64, cell: Int) -> List<Spot> {
+  require 1e-3 <= @lifetime <= 1e7, -max_cell <= cell < max_cell
+
+  claim every spot in result { @is_from_cell(spot, cell) }
 
   // An even spread in the sine of the latitude is an even spread over the belt's area.
   heights = Range { low: @latitude.low.to_radians().sin(), high: @latitude.high.to_radians().sin() }
 
   var spots = List<Spot>()
-  births.each(Interval { ..span, start: span.start - @lifetimes().high }, (birth, edit rng) => {
+  @births(seed).each_in(cell, (birth, edit rng) => {
+    invariant every spot in spots { @is_from_cell(spot, cell) }
+
     lifetime = @lifetimes().draw_evenly(edit rng)
+    prove 0.0 <= lifetime <= 1.51 * @lifetime
+    proof ends_in_time(self, cell, birth, lifetime)
     hemisphere = if rng.float() < 0.5 { 1.0 } else { -1.0 }
-    spot = Spot {
+    spots.push(Spot {
       life: Interval { start: birth, end: birth + lifetime },
       peak_time: birth + growing_part_of_life * lifetime,
       latitude: hemisphere * heights.draw_evenly(edit rng).asin().to_degrees(),
       longitude: 360.0 * rng.float() - 180.0,
       radius: @radius.draw_by_ratio(edit rng),
-    }
-
-    if spot.life.overlaps(span) { spots.push(spot) }
+    })
   })
 
+  spots
+}
+
+// Every random spot that the star ever has.
+pub spec fn SpotActivity.all_spots(self, seed: u64) -> List<Spot> {
+  if @count == 0.0 { [] } else { in_all_time(cell => @spots_in(seed, cell)) }
+}
+
+// Returns the random spots that are alive at some time in the span.
+pub fn SpotActivity.spots_during(self, seed: u64, span: Interval) -> List<Spot> {
+  require @count == 0.0 or 1e-3 <= @lifetime <= 1e7
+  claim identical(result, @all_spots(seed).filter(spot => spot.life.overlaps(span)))
+
+  if @count == 0.0 { return [] }
+
+  (first, last) =
+    @births(seed).cells_around(Interval { ..span, start: span.start - @lifetimes().high })
+  var spots = List<Spot>()
+  for cell in first..last + 1 {
+    invariant identical(spots, @found(seed, span, first, cell))
+
+    spots.append(@born_in(seed, cell).filter(spot => spot.life.overlaps(span)))
+    proof finds_one_more(self, seed, span, first, cell)
+  }
+
+  proof finds_all(self, seed, span, first, last)
   spots
 }

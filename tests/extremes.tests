@@ -116,3 +116,28 @@ test "no accepted system panics, or loses more light than it has" (seed: u64) {
   expect seen.samples[0].flux.is_finite()
   expect -1e-5 <= left <= 1.0
 }
+
+// The history's proofs rest on limits that are checked as it runs, which no accepted input may
+// break.
+test "the longest and shortest events are found at the first and last accepted times" {
+  start = each(-1e7, 1e7 - 1e-5)
+  setup = Setup {
+    star: Star {
+      limb: LimbDarkening { linear: 0.0, quadratic: 0.0 },
+      rotation: Rotation { period: 1.0 },
+    },
+    spot_activity: SpotActivity {
+      count: 8.0,
+      lifetime: each(1e-3, 1e7),
+      radius: Range { low: 1.0, high: 1.0 },
+    },
+    flare_activity: FlareActivity {
+      per_day: 1.0,
+      amplitude: Range { low: each(1e-6, 1e3), high: 1e3 },
+      width: 1.0,
+    },
+  }
+
+  truth = System(setup).observe([Exposure { time: Interval { start, end: start + 1e-5 } }]).truth
+  expect not truth.spots.is_empty() and not truth.flares.is_empty()
+}
