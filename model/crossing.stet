@@ -1,7 +1,10 @@
 // Lists the times when one body is in front of another, and which of those were observed.
 
+part proofs/crossing
+
+import ./all_time { in_all_time }
 import ./interval { Interval }
-import ./orbit { Planet }
+import ./orbit { Orbit, Planet }
 import ./timeline { Timeline }
 
 pub type CrossingKind =
@@ -23,17 +26,38 @@ pub data Crossing {
   is_observed: Bool,
 }
 
+// Every crossing that a body ever makes, with none of them marked as observed.
+pub spec fn crossings_of(body: Planet, kind: CrossingKind) -> List<Crossing> {
+  contacts = body.contacts() else return []
+  in_all_time(number => crossings_in(body.orbit, kind, contacts, number))
+}
+
+// Each orbit has one, at the same contacts, unless it's so brief that it rounds to no time at all.
+spec fn crossings_in(
+  orbit: Orbit,
+  kind: CrossingKind,
+  contacts: Interval,
+  number: Int,
+) -> List<Crossing> {
+  if not Int.min_value() <= number <= Int.max_value() { return [] }
+
+  conjunction = orbit.transit_time + F64(number) * orbit.period
+  time = Interval { start: conjunction + contacts.start, end: conjunction + contacts.end }
+  if time.start < time.end { [Crossing { kind, number, time, is_observed: false }] } else { [] }
+}
+
 // Returns a body's crossings that overlap a span of time, with none of them marked as observed.
 pub fn crossings_during(body: Planet, kind: CrossingKind, span: Interval) -> List<Crossing> {
+  claim identical(result, crossings_of(body, kind).filter(crossing => crossing.time.overlaps(span)))
+
   contacts = body.contacts() else return []
   orbit = body.orbit
-  first = ((span.start - orbit.transit_time - contacts.end) / orbit.period).floor().to_int()
-    else panic("times are in range")
-  last = ((span.end - orbit.transit_time - contacts.start) / orbit.period).ceil().to_int()
-    else panic("times are in range")
+  (first, last) = orbits_around(orbit, contacts, span)
 
   var found = List<Crossing>()
-  for number in first..=last {
+  for number in first..last + 1 {
+    invariant identical(found, found_in(orbit, kind, contacts, span, first, number))
+
     conjunction = orbit.transit_time + F64(number) * orbit.period
     time = Interval { start: conjunction + contacts.start, end: conjunction + contacts.end }
 
@@ -41,10 +65,31 @@ pub fn crossings_during(body: Planet, kind: CrossingKind, span: Interval) -> Lis
     if time.start < time.end and time.overlaps(span) {
       found.push(Crossing { kind, number, time, is_observed: false })
     }
+
+    proof finds_one_more(orbit, kind, contacts, span, first, number)
   }
 
+  proof finds_all(orbit, kind, contacts, span, first, last)
   found
 }
+
+// Returns the numbers of the first and last orbits whose crossings may overlap the span.
+fn orbits_around(orbit: Orbit, contacts: Interval, span: Interval) -> (Int, Int) {
+  // The contacts and a secondary eclipse's transit time come from sines, which a proof can't
+  // follow.
+  require 1e-3 <= orbit.period <= 1e7
+  require is_in_range(orbit.transit_time), is_in_range(contacts.start), is_in_range(contacts.end)
+  require is_in_range(span.start), is_in_range(span.end)
+  claim are_orbits_around(result.0, result.1, orbit, contacts, span)
+
+  first = ((span.start - orbit.transit_time - contacts.end) / orbit.period).floor().to_int()
+    else panic("times are in range")
+  last = ((span.end - orbit.transit_time - contacts.start) / orbit.period).ceil().to_int()
+    else panic("times are in range")
+  (first, last)
+}
+
+fn is_in_range(days: F64) -> Bool { -5e7 <= days <= 5e7 }
 
 // Returns the crossings, with each one marked as observed or not.
 pub fn mark_observed(crossings: [Crossing], exposures: [Interval]) -> List<Crossing> {

@@ -2,9 +2,10 @@
 
 part proofs/history
 
-import ./crossing { Crossing, crossings_during }
+import ./crossing { Crossing, crossings_during, crossings_of }
 import ./flares { Eruption, Flare }
 import ./interval { Interval }
+import ./orbit { Planet }
 import ./order { during, put_in_order }
 import ./setup { Setup }
 import ./spots { Spot }
@@ -12,16 +13,51 @@ import ./spots { Spot }
 // Each list is in order of the events' starts.
 pub data History { spots: List<Spot>, flares: List<Flare>, crossings: List<Crossing> }
 
+// Whether these are all of the system's events that overlap the span, and no others.
+pub spec fn History.is_during(self, setup: Setup, span: Interval) -> Bool {
+  identical(@spots, during(all_spots(setup), life_of, span))
+    and identical(@flares, during(all_flares(setup), flare => flare.time(), span))
+    and identical(@crossings, during(all_crossings(setup), time_of, span))
+}
+
 // Returns every event that overlaps the span. An event is the same whichever span it's found by.
 pub fn history_during(setup: Setup, span: Interval) -> History {
+  claim result.is_during(setup, span)
+
+  History {
+    spots: spots_during(setup, span),
+    flares: flares_during(setup, span),
+    crossings: all_crossings_during(setup, span),
+  }
+}
+
+// Every crossing that there ever is.
+pub spec fn all_crossings(setup: Setup) -> List<Crossing> {
+  setup.neighbor.all_eclipses() + all_transits(setup.planets)
+}
+
+spec fn all_transits(planets: [Planet]) -> List<Crossing> {
+  last = planets.last() else return []
+  at = planets.size - 1
+  all_transits(planets[..at]) + crossings_of(last, :transit(at))
+}
+
+fn all_crossings_during(setup: Setup, span: Interval) -> List<Crossing> {
+  claim identical(result, during(all_crossings(setup), time_of, span))
+
   var crossings = setup.neighbor.eclipses_during(span)
   for at, planet in setup.planets {
+    invariant identical(
+      crossings,
+      (setup.neighbor.all_eclipses() + all_transits(setup.planets[..at])).filter(
+        crossing => crossing.time.overlaps(span)
+      ),
+    )
+
     crossings.append(crossings_during(planet, :transit(at), span))
   }
 
-  crossings.sort_by(crossing => crossing.time.start)
-
-  History { spots: spots_during(setup, span), flares: flares_during(setup, span), crossings }
+  put_in_order(crossings, time_of)
 }
 
 // Every spot that the star ever has.
@@ -64,4 +100,6 @@ fn flare_of(setup: Setup, eruption: Eruption) -> Flare {
   eruption.flare(spots_during(setup, peak), setup.star.rotation)
 }
 
-fn life_of(spot: Spot) -> Interval { spot.life }
+pub fn life_of(spot: Spot) -> Interval { spot.life }
+
+pub fn time_of(crossing: Crossing) -> Interval { crossing.time }

@@ -1,7 +1,7 @@
 // Another star whose light falls on the same pixels. It makes every dip shallower, and if it's an
 // eclipsing binary, its own deep eclipses are diluted until they look like a planet's.
 
-import ./crossing { Crossing, crossings_during }
+import ./crossing { Crossing, crossings_during, crossings_of }
 import ./interval { Interval }
 import ./limb { LimbDarkening }
 import ./orbit { Planet }
@@ -45,7 +45,17 @@ pub fn Neighbor.secondary_eclipse(self) -> Eclipse? {
   }
 }
 
+// Every eclipse that there ever is. Only a companion that shines has secondary ones.
+pub spec fn Neighbor.all_eclipses(self) -> List<Crossing> {
+  companion = @companion else return []
+  primaries = crossings_of(companion.body, :primary_eclipse)
+  if companion.brightness == 0.0 { return primaries }
+  primaries + crossings_of(companion.body.swapped_with_star(), :secondary_eclipse)
+}
+
 pub fn Neighbor.eclipses_during(self, span: Interval) -> List<Crossing> {
+  claim identical(result, @all_eclipses().filter(crossing => crossing.time.overlaps(span)))
+
   var found = List<Crossing>()
   if @primary_eclipse() is some(eclipse) {
     found.append(crossings_during(eclipse.in_front, :primary_eclipse, span))
