@@ -1,10 +1,13 @@
 // Makes light curves of a spotted, flaring star with planets, and records what caused every dip.
 
+part proofs/schedules
+
 import ./model/checks { Problem, check_schedule, check_setup }
 import ./model/crossing { Crossing, mark_observed }
 import ./model/flares { Flare }
-import ./model/history { history_during }
+import ./model/history { all_crossings, all_flares, all_spots, history_during, life_of, time_of }
 import ./model/interval { Interval }
+import ./model/order { during, has_the_events }
 import ./model/photometry { Photometer, Share }
 import ./model/possible { is_possible }
 import ./model/setup { Exposure, Setup }
@@ -33,6 +36,17 @@ pub data Truth {
   crossings: List<Crossing>,
   // For each sample, a share for every cause that changed it. Its flux is 1 plus those.
   shares: List<List<Share>>,
+}
+
+// Whether it lists the events of the setup's one history that overlap the span, and no others.
+spec fn Truth.is_during(self, setup: Setup, span: Interval) -> Bool {
+  identical(@spots, during(all_spots(setup), life_of, span))
+    and identical(@flares, during(all_flares(setup), flare => flare.time(), span))
+    and identical(@unmarked_crossings(), during(all_crossings(setup), time_of, span))
+}
+
+spec fn Truth.unmarked_crossings(self) -> List<Crossing> {
+  @crossings.map(crossing => Crossing { ..crossing, is_observed: false })
 }
 
 // The samples are in the schedule's order. They're all that a search should be shown.
@@ -67,6 +81,30 @@ export fn System.new(setup: Setup) -> System fails Problem {
 // `noise_seed` gives other noise on the same star.
 export fn System.observe(self, schedule: [Exposure], noise_seed: u64 = 0) -> Observation
     fails Problem {
+  // **One history.** The schedule only chooses which stretch of the history is listed.
+  claim if succeeds {
+    match span_of(schedule) {
+      some(span) => result.truth.is_during(@setup, span)
+      none => result.truth.spots.is_empty()
+        and result.truth.flares.is_empty()
+        and result.truth.crossings.is_empty()
+    }
+  }
+
+  // **Observed.** No crossing that an exposure overlaps is left out, or called unobserved.
+  claim if succeeds {
+    every crossing in all_crossings(@setup) {
+      if schedule.any(
+        exposure => exposure.time.start < crossing.time.end
+          and crossing.time.start < exposure.time.end
+      ) {
+        any listed in result.truth.crossings {
+          identical(listed, Crossing { ..crossing, is_observed: true })
+        }
+      }
+    }
+  }
+
   // **Observed.** A crossing counts as observed just when an exposure overlaps it.
   claim if succeeds {
     every crossing in result.truth.crossings {
@@ -95,12 +133,13 @@ export fn System.observe(self, schedule: [Exposure], noise_seed: u64 = 0) -> Obs
 
   check_schedule(schedule)
   times = schedule.map(exposure => exposure.time)
-  span = span_of(times) else return Observation {
+  span = span_of(schedule) else return Observation {
     samples: [],
     truth: Truth { spots: [], flares: [], crossings: [], shares: [] },
   }
 
   history = history_during(@setup, span)
+  proof has_the_events(all_crossings(@setup), time_of, span)
   photometer = Photometer(@setup, history)
   shares = schedule.map(exposure => photometer.shares(exposure, noise_seed))
   samples = List.filled_by(schedule.size, at => Sample {
@@ -119,10 +158,18 @@ export fn System.observe(self, schedule: [Exposure], noise_seed: u64 = 0) -> Obs
   }
 }
 
-// Returns the shortest interval that holds all of these, if there are any.
-fn span_of(times: [Interval]) -> Interval? {
+// Returns the shortest interval that holds all of the exposures, if there are any.
+fn span_of(schedule: [Exposure]) -> Interval? {
+  claim (result is none) == schedule.is_empty()
+  claim if result is some(span)
+      and schedule.all(exposure => exposure.time.start < exposure.time.end) {
+    schedule.all(exposure => span.start <= exposure.time.start and exposure.time.end <= span.end)
+      and schedule.any(exposure => exposure.time.start == span.start)
+      and schedule.any(exposure => exposure.time.end == span.end)
+  }
+
   Interval {
-    start: try times.map(time => time.start).min(),
-    end: try times.map(time => time.end).max(),
+    start: try schedule.map(exposure => exposure.time.start).min(),
+    end: try schedule.map(exposure => exposure.time.end).max(),
   }
 }

@@ -6,6 +6,13 @@ pub const max_cell = 1_000_000_000_000
 
 pub spec fn in_all_time<T: Exact>(events_in: fn(Int) -> List<T>) -> List<T> {
   opaque
+
+  claim every event in result {
+    any cell in -max_cell..max_cell {
+      any each in events_in(cell) { identical(each, event) }
+    }
+  }
+
   range_list(-max_cell, max_cell).flat_map(events_in)
 }
 

@@ -28,6 +28,8 @@ pub data Crossing {
 
 // Every crossing that a body ever makes, with none of them marked as observed.
 pub spec fn crossings_of(body: Planet, kind: CrossingKind) -> List<Crossing> {
+  claim every crossing in result { not crossing.is_observed }
+
   contacts = body.contacts() else return []
   in_all_time(number => crossings_in(body.orbit, kind, contacts, number))
 }

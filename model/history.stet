@@ -33,10 +33,14 @@ pub fn history_during(setup: Setup, span: Interval) -> History {
 
 // Every crossing that there ever is.
 pub spec fn all_crossings(setup: Setup) -> List<Crossing> {
+  claim every crossing in result { not crossing.is_observed }
+
   setup.neighbor.all_eclipses() + all_transits(setup.planets)
 }
 
 spec fn all_transits(planets: [Planet]) -> List<Crossing> {
+  claim every crossing in result { not crossing.is_observed }
+
   last = planets.last() else return []
   at = planets.size - 1
   all_transits(planets[..at]) + crossings_of(last, :transit(at))

@@ -38,6 +38,23 @@ pub fn put_in_order<T: Copy>(found: [T], time_of: fn(T) -> Interval) -> List<T> 
   sorted
 }
 
+// Putting events in order loses none, and makes none up.
+pub proof fn has_the_events<T: Exact>(events: [T], time_of: fn(T) -> Interval, span: Interval) {
+  claim every event in events {
+    if time_of(event).overlaps(span) {
+      any listed in during(events, time_of, span) { identical(listed, event) }
+    }
+  }
+
+  claim every listed in during(events, time_of, span) {
+    any event in events { identical(listed, event) }
+  }
+
+  found = events.filter(event => time_of(event).overlaps(span))
+  is_stable(found, time_of)
+  is_a_stable_sort(found, time_of)
+}
+
 // A short span has the events that a long one has in that time, in the same order.
 pub proof fn shorter_span_agrees<T: Exact>(
   events: [T],

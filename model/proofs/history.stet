@@ -1,5 +1,7 @@
 part of history
 
+import ../order { shorter_span_agrees }
+
 // To a proof, this is none if the call wouldn't return.
 fn try_flare_of(setup: Setup, eruption: Eruption) -> Flare? { flare_of(setup, eruption) }
 
@@ -20,4 +22,30 @@ proof fn siting_keeps_times(setup: Setup, eruptions: [Eruption], span: Interval)
     eruptions.map(each => sited(setup, each)).filter(flare => flare.time().overlaps(span)),
     eruptions.filter(eruption => eruption.time().overlaps(span)).map(each => sited(setup, each)),
   )
+}
+
+// A short span's events are those of a long one that overlap it.
+pub proof fn history_narrows(setup: Setup, short: Interval, long: Interval) {
+  claim if long.start <= short.start and short.end <= long.end {
+    identical(
+      during(all_spots(setup), life_of, long).filter(spot => spot.life.overlaps(short)),
+      during(all_spots(setup), life_of, short),
+    )
+      and identical(
+        during(all_flares(setup), flare => flare.time(), long)
+          .filter(flare => flare.time().overlaps(short)),
+        during(all_flares(setup), flare => flare.time(), short),
+      )
+      and identical(
+        during(all_crossings(setup), time_of, long)
+          .filter(crossing => crossing.time.overlaps(short)),
+        during(all_crossings(setup), time_of, short),
+      )
+  }
+
+  if long.start <= short.start and short.end <= long.end {
+    shorter_span_agrees(all_spots(setup), life_of, short, long)
+    shorter_span_agrees(all_flares(setup), flare => flare.time(), short, long)
+    shorter_span_agrees(all_crossings(setup), time_of, short, long)
+  }
 }
