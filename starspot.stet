@@ -5,10 +5,12 @@ part proofs/schedules
 import ./model/checks { Problem, check_schedule, check_setup }
 import ./model/crossing { Crossing, mark_observed }
 import ./model/flares { Flare }
-import ./model/history { all_crossings, all_flares, all_spots, history_during, life_of, time_of }
+import ./model/history {
+  History, all_crossings, all_flares, all_spots, history_during, life_of, time_of,
+}
 import ./model/interval { Interval }
-import ./model/order { during, has_the_events }
-import ./model/photometry { Photometer, Share }
+import ./model/order { during }
+import ./model/photometry { Event, Photometer, Share, are_effects, by_event }
 import ./model/possible { is_possible }
 import ./model/setup { Exposure, Setup }
 import ./model/spots { Spot }
@@ -47,6 +49,11 @@ spec fn Truth.is_during(self, setup: Setup, span: Interval) -> Bool {
 
 spec fn Truth.unmarked_crossings(self) -> List<Crossing> {
   @crossings.map(crossing => Crossing { ..crossing, is_observed: false })
+}
+
+// What each event adds to a sample.
+spec fn Truth.effects_on(self, sample: Int) -> List<(Event?, F64)> {
+  by_event(@shares.get(sample) else [], @spots, @flares, @unmarked_crossings())
 }
 
 // The samples are in the schedule's order. They're all that a search should be shown.
@@ -91,6 +98,17 @@ export fn System.observe(self, schedule: [Exposure], noise_seed: u64 = 0) -> Obs
     }
   }
 
+  // **One history.** An exposure's shares come from the events that overlap it, and nothing else in
+  // the schedule changes them.
+  claim if succeeds {
+    every at, exposure in schedule {
+      any events: History {
+        events.is_during(@setup, exposure.time)
+          and are_effects(result.truth.effects_on(at), @setup, events, exposure, noise_seed)
+      }
+    }
+  }
+
   // **Observed.** No crossing that an exposure overlaps is left out, or called unobserved.
   claim if succeeds {
     every crossing in all_crossings(@setup) {
@@ -120,6 +138,7 @@ export fn System.observe(self, schedule: [Exposure], noise_seed: u64 = 0) -> Obs
       and result.truth.shares.size == schedule.size
       and every at, sample in result.samples {
         identical(sample.flux, 1.0 + result.truth.shares[at].sum(share => share.change))
+          and identical(sample.time, schedule[at].time.middle())
       }
   }
 
@@ -139,7 +158,6 @@ export fn System.observe(self, schedule: [Exposure], noise_seed: u64 = 0) -> Obs
   }
 
   history = history_during(@setup, span)
-  proof has_the_events(all_crossings(@setup), time_of, span)
   photometer = Photometer(@setup, history)
   shares = schedule.map(exposure => photometer.shares(exposure, noise_seed))
   samples = List.filled_by(schedule.size, at => Sample {
@@ -147,14 +165,13 @@ export fn System.observe(self, schedule: [Exposure], noise_seed: u64 = 0) -> Obs
     flux: 1.0 + shares[at].sum(share => share.change),
   })
 
+  crossings = mark_observed(history.crossings, times)
+  proof are_marked(@setup, schedule, span, history, crossings)
+  proof each_is_on_its_own(@setup, schedule, noise_seed, span, history, shares)
+
   Observation {
     samples,
-    truth: Truth {
-      spots: history.spots,
-      flares: history.flares,
-      crossings: mark_observed(history.crossings, times),
-      shares,
-    },
+    truth: Truth { spots: history.spots, flares: history.flares, crossings, shares },
   }
 }
 

@@ -20,6 +20,13 @@ pub spec fn History.is_during(self, setup: Setup, span: Interval) -> Bool {
     and identical(@crossings, during(all_crossings(setup), time_of, span))
 }
 
+// Whether these are the events of a longer history that overlap a time.
+pub spec fn History.is_part_of(self, whole: History, time: Interval) -> Bool {
+  identical(@spots, whole.spots.filter(spot => spot.life.overlaps(time)))
+    and identical(@flares, whole.flares.filter(flare => flare.time().overlaps(time)))
+    and identical(@crossings, whole.crossings.filter(crossing => crossing.time.overlaps(time)))
+}
+
 // Returns every event that overlaps the span. An event is the same whichever span it's found by.
 pub fn history_during(setup: Setup, span: Interval) -> History {
   claim result.is_during(setup, span)

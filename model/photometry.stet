@@ -1,10 +1,13 @@
 // Works out what each event does to the light of one exposure.
 
+part proofs/photometry
+
 import ./calculus { each_point, split_at }
 import ./crossing { Crossing }
 import ./face { Face, Star }
 import ./flare_light { light_received }
-import ./history { History }
+import ./flares { Flare }
+import ./history { History, life_of, time_of }
 import ./interval { Interval }
 import ./neighbor { Neighbor }
 import ./noise { noise_of }
@@ -27,72 +30,176 @@ pub type Cause =
 // What one cause adds to a sample's flux. It's negative if the cause takes light away.
 pub data Share { cause: Cause, change: F64 }
 
+// A cause by what it is, since its position depends on the schedule.
+pub spec type Event = spot(Spot) | flare(Flare) | crossing(Crossing) | noise
+
+pub spec fn event_of(
+  cause: Cause,
+  spots: [Spot],
+  flares: [Flare],
+  crossings: [Crossing],
+) -> Event? {
+  match cause {
+    :spot(at) => :spot(try spots.get(at))
+    :flare(at) => :flare(try flares.get(at))
+    :crossing(at) => :crossing(try crossings.get(at))
+    :noise => :noise
+  }
+}
+
+pub spec fn by_event(
+  shares: [Share],
+  spots: [Spot],
+  flares: [Flare],
+  crossings: [Crossing],
+) -> List<(Event?, F64)> {
+  shares.map(share => (event_of(share.cause, spots, flares, crossings), share.change))
+}
+
+// Whether these are what the events that overlap an exposure do to it.
+pub spec fn are_effects(
+  effects: [(Event?, F64)],
+  setup: Setup,
+  events: History,
+  exposure: Exposure,
+  noise_seed: u64,
+) -> Bool {
+  try_shares_among(setup, events, exposure, noise_seed) is some(shares)
+    and identical(effects, by_event(shares, events.spots, events.flares, events.crossings))
+    and every (event, _) in effects { event is not none }
+}
+
 // A history, made ready for many exposures.
 pub type Photometer {
-  setup: read Setup,
-  history: read History,
+  pub readonly setup: read Setup,
+  pub readonly history: read History,
   spots: Timeline,
   flares: Timeline,
   crossings: Timeline,
 }
+  claim identical(@spots.events, @history.spots.map(life_of))
+  claim identical(@flares.events, @history.flares.map(flare => flare.time()))
+  claim identical(@crossings.events, @history.crossings.map(time_of))
 
 pub fn Photometer.new(setup: Setup, history: History) -> Photometer {
+  claim identical(result.setup, setup) and identical(result.history, history)
+
   Photometer {
     setup,
     history,
-    spots: Timeline(history.spots.map(spot => spot.life)),
+    spots: Timeline(history.spots.map(life_of)),
     flares: Timeline(history.flares.map(flare => flare.time())),
-    crossings: Timeline(history.crossings.map(crossing => crossing.time)),
+    crossings: Timeline(history.crossings.map(time_of)),
   }
 }
 
 // Returns a share for each cause that changes the exposure's light. Only the events that overlap it
 // are looked at, so the answer doesn't depend on what else the history has.
 pub fn Photometer.shares(self, exposure: Exposure, noise_seed: u64) -> List<Share> {
-  collected = exposure.time.length() * @setup.neighbor.blended_light()
-  var shares =
-    @totals(exposure.time).map(((cause, total)) => Share { cause, change: total / collected })
-  shares.push(Share { cause: :noise, change: noise_of(exposure, @setup.seed, noise_seed) })
+  claim any events: History {
+    events.is_part_of(@history, exposure.time)
+      and are_effects(
+        by_event(result, @history.spots, @history.flares, @history.crossings),
+        @setup,
+        events,
+        exposure,
+        noise_seed,
+      )
+  }
+
+  spots = @spots.overlapping(exposure.time)
+  flares = @flares.overlapping(exposure.time)
+  crossings = @crossings.overlapping(exposure.time)
+  events = History {
+    spots: spots.map(at => @history.spots[at]),
+    flares: flares.map(at => @history.flares[at]),
+    crossings: crossings.map(at => @history.crossings[at]),
+  }
+
+  proof picks(@history.spots, life_of, @spots.events, exposure.time, @history.spots.size)
+  proof picks(
+    @history.flares,
+    flare => flare.time(),
+    @flares.events,
+    exposure.time,
+    @history.flares.size,
+  )
+  proof picks(
+    @history.crossings, time_of, @crossings.events, exposure.time, @history.crossings.size,
+  )
+  prove events.is_part_of(@history, exposure.time)
+
+  own = shares_among(@setup, events, exposure, noise_seed)
+  shares = own.map(share => Share {
+    ..share,
+    cause: match share.cause {
+      :spot(at) => :spot(spots[at])
+      :flare(at) => :flare(flares[at])
+      :crossing(at) => :crossing(crossings[at])
+      :noise => :noise
+    },
+  })
+
+  prove every at, share in shares {
+    identical(
+      event_of(share.cause, @history.spots, @history.flares, @history.crossings),
+      event_of(own[at].cause, events.spots, events.flares, events.crossings),
+    ) and event_of(own[at].cause, events.spots, events.flares, events.crossings) is not none
+  }
+
+  prove are_effects(
+    by_event(shares, @history.spots, @history.flares, @history.crossings),
+    @setup,
+    events,
+    exposure,
+    noise_seed,
+  )
+  shares
+}
+
+// Returns an exposure's shares, given just the events that overlap it. Each names a position in
+// those.
+fn shares_among(setup: Setup, events: History, exposure: Exposure, noise_seed: u64) -> List<Share> {
+  collected = exposure.time.length() * setup.neighbor.blended_light()
+  var shares = totals_of(setup, events, exposure.time)
+    .map(((cause, total)) => Share { cause, change: total / collected })
+  shares.push(Share { cause: :noise, change: noise_of(exposure, setup.seed, noise_seed) })
   shares.filter(share => share.change != 0.0)
 }
 
 // Returns the light that each event adds. Here and below, that's a total over the time, in days of
 // the main star's full light.
-fn Photometer.totals(self, exposure: Interval) -> List<(Cause, F64)> {
+fn totals_of(setup: Setup, events: History, exposure: Interval) -> List<(Cause, F64)> {
   // Counting from the exposure's start keeps the digits that a Julian date would lose.
   origin = exposure.start
   time = exposure.counted_from(origin)
   var totals = List<(Cause, F64)>()
 
-  spot_positions = @spots.overlapping(exposure)
-  spots = spot_positions.map(at => @history.spots[at].counted_from(origin))
-  for at, loss in spot_losses(@setup.star, spots, time) {
-    totals.push((:spot(spot_positions[at]), -loss))
-  }
+  spots = events.spots.map(spot => spot.counted_from(origin))
+  for at, loss in spot_losses(setup.star, spots, time) { totals.push((:spot(at), -loss)) }
 
   var transit_positions = List<Int>(), transits = List<Transit>()
-  for at in @crossings.overlapping(exposure) {
-    crossing = @history.crossings[at]
+  for at, crossing in events.crossings {
     match crossing.kind {
       :transit(planet) => {
         transit_positions.push(at)
         transits.push(
-          Transit { planet: @setup.planets[planet], time: crossing.time }.counted_from(origin)
+          Transit { planet: setup.planets[planet], time: crossing.time }.counted_from(origin)
         )
       }
       :primary_eclipse | :secondary_eclipse => {
-        totals.push((:crossing(at), -eclipse_loss(@setup.neighbor, crossing, exposure)))
+        totals.push((:crossing(at), -eclipse_loss(setup.neighbor, crossing, exposure)))
       }
     }
   }
 
-  for at, loss in transit_losses(@setup.star, transits, spots, time) {
+  for at, loss in transit_losses(setup.star, transits, spots, time) {
     totals.push((:crossing(transit_positions[at]), -loss))
   }
 
-  for at in @flares.overlapping(exposure) {
-    flare = @history.flares[at].counted_from(origin)
-    totals.push((:flare(at), light_received(flare, @setup.star.rotation, transits, time)))
+  for at, flare in events.flares {
+    light = light_received(flare.counted_from(origin), setup.star.rotation, transits, time)
+    totals.push((:flare(at), light))
   }
 
   totals

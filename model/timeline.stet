@@ -47,6 +47,7 @@ pub fn Timeline.new(take events: List<Interval>) -> Timeline {
 pub fn Timeline.overlapping(self, time: Interval) -> List<Int> {
   claim every at in result { 0 <= at < @events.size }
   claim every at, event in @events { result.has(at) == event.overlaps(time) }
+  claim result == range_list(0, @events.size).filter(at => @events[at].overlaps(time))
 
   first = @latest_ends.partition_point(end => end <= time.start)
   last = @earliest_starts.partition_point(start => not start >= time.end)
@@ -55,8 +56,23 @@ pub fn Timeline.overlapping(self, time: Interval) -> List<Int> {
 
   var found = List<Int>()
   for at in first..last {
+    invariant found == range_list(first, at).filter(each => @events[each].overlaps(time))
+
     if @events[at].overlaps(time) { found.push(at) }
   }
 
+  proof only_between(@events, time, first, last, @events.size)
   found
+}
+
+// Of the first `count` events, those that overlap the time are found by looking from `first` to
+// `last`.
+proof fn only_between(events: [Interval], time: Interval, first: Int, last: Int, count: Int) {
+  decreases count
+  require 0 <= first and 0 <= count <= events.size
+  require every at in 0..count { first <= at < last or not events[at].overlaps(time) }
+  claim range_list(0, count).filter(at => events[at].overlaps(time))
+    == range_list(first, min(last, count)).filter(at => events[at].overlaps(time))
+
+  if count > 0 { only_between(events, time, first, last, count - 1) }
 }

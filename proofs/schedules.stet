@@ -3,6 +3,7 @@
 part of starspot
 
 import ../model/history { history_narrows }
+import ../model/order { has_the_events }
 
 // **One history.** In any time that two schedules both span, they list the same events, in the same
 // order.
@@ -29,6 +30,42 @@ pub proof fn schedules_share_a_history(
       }
     }
   }
+}
+
+// **One history.** An exposure gets the same sample in any schedule, to the bit, and the same share
+// from each event.
+pub proof fn an_exposure_measures_the_same(
+  system: System,
+  one: [Exposure],
+  i: Size,
+  other: [Exposure],
+  j: Size,
+  noise_seed: u64,
+) {
+  require i < one.size, j < other.size, identical(one[i], other[j])
+
+  claim if system.observe(one, noise_seed) returns a {
+    if system.observe(other, noise_seed) returns b {
+      identical(a.samples[i], b.samples[j])
+        and identical(a.truth.effects_on(i), b.truth.effects_on(j))
+    }
+  }
+
+  if system.observe(one, noise_seed) returns a {
+    if system.observe(other, noise_seed) returns b {
+      prove identical(a.truth.effects_on(i), b.truth.effects_on(j))
+      prove every at, share in a.truth.shares[i] {
+        identical(share.change, b.truth.shares[j][at].change)
+      }
+
+      same_total(a.truth.shares[i], b.truth.shares[j])
+    }
+  }
+}
+
+proof fn same_total(a: [Share], b: [Share]) {
+  require a.size == b.size, every at, share in a { identical(share.change, b[at].change) }
+  claim identical(a.sum(share => share.change), b.sum(share => share.change))
 }
 
 spec fn spans(schedule: [Exposure], time: Interval) -> Bool {
@@ -65,4 +102,93 @@ proof fn truths_agree(
 
   history_narrows(setup, time, a_span)
   history_narrows(setup, time, b_span)
+}
+
+spec fn holds_all(span: Interval, schedule: [Exposure]) -> Bool {
+  schedule.all(exposure => span.start <= exposure.time.start and exposure.time.end <= span.end)
+}
+
+proof fn are_marked(
+  setup: Setup,
+  schedule: [Exposure],
+  span: Interval,
+  history: History,
+  marked: [Crossing],
+) {
+  require history.is_during(setup, span),
+    holds_all(span, schedule),
+    marked.size == history.crossings.size
+  require every at, crossing in history.crossings {
+    identical(marked[at], Crossing {
+      ..crossing,
+      is_observed: schedule.any(exposure => crossing.time.overlaps(exposure.time)),
+    })
+  }
+
+  claim identical(
+    marked.map(crossing => Crossing { ..crossing, is_observed: false }),
+    history.crossings,
+  )
+  claim every crossing in all_crossings(setup) {
+    if schedule.any(
+      exposure => exposure.time.start < crossing.time.end
+        and crossing.time.start < exposure.time.end
+    ) {
+      any listed in marked {
+        identical(listed, Crossing { ..crossing, is_observed: true })
+      }
+    }
+  }
+
+  has_the_events(all_crossings(setup), time_of, span)
+  prove every crossing in history.crossings { not crossing.is_observed }
+  prove every crossing in all_crossings(setup) {
+    if schedule.any(exposure => crossing.time.overlaps(exposure.time)) {
+      any listed in marked {
+        identical(listed, Crossing { ..crossing, is_observed: true })
+      }
+    }
+  } by {
+    prove crossing.time.overlaps(span)
+    prove any found in history.crossings { identical(found, crossing) }
+  }
+}
+
+// An exposure's part of a longer history is the history of its own time.
+proof fn each_is_on_its_own(
+  setup: Setup,
+  schedule: [Exposure],
+  noise_seed: u64,
+  span: Interval,
+  history: History,
+  shares: [List<Share>],
+) {
+  require history.is_during(setup, span), holds_all(span, schedule), shares.size == schedule.size
+  require every at, exposure in schedule {
+    any events: History {
+      events.is_part_of(history, exposure.time)
+        and are_effects(
+          by_event(shares[at], history.spots, history.flares, history.crossings),
+          setup,
+          events,
+          exposure,
+          noise_seed,
+        )
+    }
+  }
+
+  claim every at, exposure in schedule {
+    any events: History {
+      events.is_during(setup, exposure.time)
+        and are_effects(
+          by_event(shares[at], history.spots, history.flares, history.crossings),
+          setup,
+          events,
+          exposure,
+          noise_seed,
+        )
+    }
+  } by {
+    history_narrows(setup, exposure.time, span)
+  }
 }
