@@ -23,19 +23,20 @@ spec fn in_order<T: Exact>(events: [T], time_of: fn(T) -> Interval) -> List<T> {
 }
 
 // Sorts the events that were found in a span.
-pub fn put_in_order<T: Copy>(found: [T], time_of: fn(T) -> Interval) -> List<T> {
+pub fn put_in_order<T: Copy>(take found: List<T>, time_of: fn(T) -> Interval) -> List<T> {
   proved require have_starts(found, time_of)
-  claim identical(result, in_order(found, time_of))
+  claim identical(result, in_order(old found, time_of))
 
-  sorted = found.sorted_by(event => time_of(event).start)
-  proof is_a_stable_sort(found, time_of)
+  spec unsorted = found
+  found.sort_by(event => time_of(event).start)
+  proof is_a_stable_sort(unsorted, time_of)
   proof stable_sorts_agree(
-    sorted,
-    in_order(found, time_of),
     found,
+    in_order(unsorted, time_of),
+    unsorted,
     (a, b) => time_of(a).start < time_of(b).start,
   )
-  sorted
+  found
 }
 
 // Putting events in order loses none, and makes none up.
