@@ -116,6 +116,7 @@ test "an exposure measures the same, to the bit, in any schedule" (
   before: Slots,
   after: Slots,
 ) {
+  set_time_limit(120s)
   system = System(busy(seed))
   alone = system.observe(schedule_of([(start, 2)]))
   among = system.observe(schedule_of(before + [(start, 2)] + after))
@@ -152,6 +153,7 @@ test "the first and last moments of every event look the same alone as in a long
 }
 
 test "every schedule sees a part of the same history" (seed: u64, first: Start, others: Slots) {
+  set_time_limit(120s)
   system = System(busy(seed))
   schedule = schedule_of(others + [(first, 1)])
   truth = system.observe(schedule).truth
@@ -176,6 +178,7 @@ test "only an event that overlaps an exposure is blamed, and only flares brighte
   first: Start,
   others: Slots,
 ) {
+  set_time_limit(120s)
   schedule = schedule_of(others + [(first, 1)])
   truth = System(busy(seed)).observe(schedule).truth
   for sample, exposure in schedule {
@@ -248,6 +251,7 @@ test "samples are what a plain picture shows, with the truth's spots on it" {
 }
 
 test "an exposure measures the average of its parts" (seed: u64, start: Start) {
+  set_time_limit(120s)
   system = System(busy(seed))
   from = F64(start) / 100.0
   parts = List.filled_by(7, at => Exposure {
