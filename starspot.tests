@@ -228,6 +228,13 @@ test "noise is a cause of its own, and its seed changes nothing else" {
   expect refusal(plain, [Exposure { ..around(1.0), noise: -0.001 }]) == "schedule[0].noise"
 }
 
+test "noise differs from star to star, and a neighbor doesn't dilute it" {
+  schedule = [Exposure { ..around(2.0), noise: 0.001 }]
+  flux = System(plain).observe(schedule).samples[0].flux
+  expect System(Setup { ..plain, seed: 1 }).observe(schedule).samples[0].flux != flux
+  expect System(Setup { ..plain, neighbor: binary }).observe(schedule).samples[0].flux == flux
+}
+
 test "an empty schedule sees nothing" {
   seen = System(plain).observe([])
   expect seen.samples.is_empty() and seen.truth.crossings.is_empty()

@@ -36,6 +36,8 @@ test "flares come at their rate, and bright ones are rarer and wider" {
   expect F64(flares.count(flare => flare.amplitude > 0.008)).is_near(500.0, 90.0)
   expect flares.all(flare => (flare.width > 0.02) == (flare.amplitude > 0.008))
   expect F64(flares.count(flare => flare.latitude.abs() < 30.0)).is_near(2000.0, 180.0)
+  expect F64(flares.count(flare => flare.latitude < 0.0)).is_near(2000.0, 180.0)
+  expect F64(flares.count(flare => flare.longitude.abs() < 90.0)).is_near(2000.0, 180.0)
 }
 
 test "flares erupt from spots, and more often from large ones" {
@@ -45,6 +47,23 @@ test "flares erupt from spots, and more often from large ones" {
     flare => (flare.longitude - 36.0 * flare.peak_time).to_radians().cos() > 1.0 - 1e-12
   )
   expect F64(flares.count(flare => flare.latitude == 20.0)).is_near(800.0, 110.0)
+}
+
+test "a spot flares by the area that it has just then" {
+  grown = spot_at(20.0, 3.0)
+  quarter_grown = Spot {
+    ..spot_at(-40.0, 6.0),
+    life: Interval { start: -1e6, end: 4e6 },
+    peak_time: 3e6,
+  }
+
+  flares = during(3, 0.0, 1000.0, [grown, quarter_grown])
+  expect F64(flares.count(flare => flare.latitude == 20.0)).is_near(2000.0, 180.0)
+}
+
+test "another seed makes other flares" {
+  others = during(2, 0.0, 10.0, []).map(flare => flare.peak_time)
+  expect not during(1, 0.0, 10.0, []).any(flare => others.has(flare.peak_time))
 }
 
 test "a short look finds the same flares as a long one" (seed: u64, eighths: i8) {

@@ -21,3 +21,20 @@ test "noise is as strong as was asked, and unrelated between exposures, stars an
     expect mean_product(noise, other).is_near(0.0, 0.16)
   }
 }
+
+test "noise is Gaussian" {
+  noise = series(0, 1)
+  expect F64(noise.count(each => each.abs() < 2.0)).is_near(6827.0, 190.0)
+  expect F64(noise.count(each => each.abs() > 4.0)).is_near(455.0, 85.0)
+}
+
+fn noise_from(start: F64, end: F64) -> F64 {
+  noise_of(Exposure { time: Interval { start, end }, noise: 1.0 }, 0, 0)
+}
+
+test "exposures get the same draw just when both of their times are the same" {
+  expect noise_from(-0.0, 1.0) == noise_from(0.0, 1.0)
+  expect noise_from(-1.0, -0.0) == noise_from(-1.0, 0.0)
+  expect noise_from(0.0, 1.0) != noise_from(0.0, 2.0)
+  expect noise_from(0.0, 2.0) != noise_from(1.0, 2.0)
+}

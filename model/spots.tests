@@ -33,6 +33,19 @@ test "spots are as many, as large and as placed as was asked" {
   expect (F64(spots.count(spot => spot.longitude.abs() < 90.0)) / count).is_near(0.5, 0.026)
   expect spots.all(spot => 1.0 <= spot.radius <= 9.0 and 10.0 <= spot.latitude.abs() <= 40.0)
   expect spots.all(spot => 4.0 <= spot.life.length() <= 12.0)
+  expect (F64(spots.count(spot => spot.life.length() < 6.0)) / count).is_near(0.25, 0.023)
+  expect spots.all(
+    spot => (spot.peak_time - spot.life.start).is_near(spot.life.length() / 5.0, 1e-9)
+  )
+}
+
+test "spots are spread evenly over their belts' area" {
+  anywhere = SpotActivity { ..active, latitude: Range { low: 0.0, high: 90.0 } }
+  spots = anywhere.spots_during(7, Interval { start: -2000.0, end: 2000.0 })
+  expect (F64(spots.count(spot => spot.latitude.abs() < 30.0)) / F64(spots.size)).is_near(
+    0.5,
+    0.026,
+  )
 }
 
 test "another seed makes another star" {

@@ -209,6 +209,43 @@ test "planets and flares don't change the spots" (seed: u64) {
     == System(busy(seed)).observe(schedule).truth.spots
 }
 
+test "a random flare erupts from the center of a spot that's alive, whether placed or random" {
+  setup = busy(each(1, 2, 3))
+  truth = System(setup).observe(schedule_of([(-300, 1), (300, 4)])).truth
+
+  // The placed spots see to it that there's always a spot in this time.
+  flares =
+    truth.flares.filter(flare => -1.5 < flare.peak_time < 2.1 and not placed_flares.has(flare))
+  sites = flares.filter_map(flare => truth.spots.find_where(spot => {
+    turns_a_day = (1.0 - 0.2 * spot.latitude.to_radians().sin().powi(2)) / 2.0
+    longitude = spot.longitude + 360.0 * turns_a_day * (flare.peak_time - spot.peak_time)
+    spot.life.has(flare.peak_time)
+      and flare.latitude == spot.latitude
+      and (flare.longitude - longitude).to_radians().cos() > 1.0 - 1e-12
+  }))
+
+  expect sites.size == flares.size
+  expect 0 < sites.count(at => placed_spots.has(truth.spots[at])) < sites.size
+}
+
+test "changing the spots keeps the flares' times and amplitudes" (seed: u64) {
+  schedule = schedule_of([(-290, 1), (290, 1)])
+  spotless = Setup { ..busy(seed), spot_activity: SpotActivity {}, placed_spots: [] }
+  [with_spots, without] = [busy(seed), spotless].map(setup => {
+    System(setup).observe(schedule).truth.flares.map(flare => (flare.time(), flare.amplitude))
+  }) else panic("there are two")
+
+  expect with_spots == without
+}
+
+test "flares don't keep time with the births of spots" {
+  // At these rates, they'd come at the same times if they were drawn from the same numbers.
+  spot_activity = SpotActivity { ..busy(1).spot_activity, count: 16.0, lifetime: 4.0 }
+  truth =
+    System(Setup { ..busy(1), spot_activity }).observe(schedule_of([(-290, 1), (290, 1)])).truth
+  expect not truth.flares.any(flare => truth.spots.any(spot => spot.life.start == flare.peak_time))
+}
+
 // Whether a planet on a circular orbit is in front of a point of the sky.
 fn is_in_front(planet: Planet, time: F64, x: F64, y: F64) -> Bool {
   orbit = planet.orbit
