@@ -59,6 +59,24 @@ test "shear stretches a spot without changing its area" {
   expect (total_loss(side, spots, half_turn) / total_loss(side, spots, 0.0)).is_near(1.0, 0.1)
 }
 
+test "a spot that's wound up as far as is allowed takes what an even belt would" {
+  rotation = Rotation { period: 0.02, shear: 1.0 }
+
+  // Each point is as likely to be at one longitude as another, so its mean mu is cos(latitude) /
+  // pi.
+  (center, radius) = (40.0.to_radians(), 15.0.to_radians())
+  var belt = 0.0
+  for step in 0..10_000 {
+    latitude = center + radius * ((F64(step) + 0.5) / 5000.0 - 1.0)
+    half_width =
+      ((radius.cos() - latitude.sin() * center.sin()) / (latitude.cos() * center.cos())).acos()
+    belt += 2.0 * half_width * latitude.cos().powi(2) / (pi * pi) * radius / 5000.0
+  }
+
+  // The margin is for the ends of the spiral, which aren't spread evenly.
+  expect total_loss(Star { ..rigid, rotation }, [spot_at(40.0, 0.0, 15.0)], 0.0).is_near(belt, 5e-6)
+}
+
 type Tens = Int where -9 <= it <= 9
 type Places = List<(Tens, Tens, Tens)> where it.size <= 4
 

@@ -1,0 +1,96 @@
+// Tries exposures that are long beside what happens in them, where a coarse integral would be
+// wrong.
+
+import math { pi }
+import ../starspot { System }
+import ../model/face { Star }
+import ../model/flares { Flare }
+import ../model/interval { Interval }
+import ../model/limb { LimbDarkening }
+import ../model/orbit { Orbit, Planet }
+import ../model/rotation { Rotation }
+import ../model/setup { Exposure, Setup }
+import ../model/spots { Spot }
+
+fn star_with(period: F64) -> Star {
+  Star { limb: LimbDarkening { linear: 0.4, quadratic: 0.26 }, rotation: Rotation { period } }
+}
+
+fn exposure(start: F64, end: F64) -> Exposure { Exposure { time: Interval { start, end } } }
+
+fn flux(setup: Setup, start: F64, end: F64) -> F64 {
+  System(setup).observe([exposure(start, end)]).samples[0].flux
+}
+
+// Averages many instants, so it doesn't depend on the library's steps of time.
+fn mean_of_instants(setup: Setup, start: F64, end: F64) -> F64 {
+  instants = List.filled_by(4000, at => start + (end - start) * (F64(at) + 0.5) / 4000.0)
+  schedule = instants.map(time => exposure(time - 1e-9, time + 1e-9))
+  System(setup).observe(schedule).samples.sum(sample => sample.flux) / 4000.0
+}
+
+test "a long exposure follows a spot as it turns, and as it grows and decays" {
+  (period, half_life) = each((0.6, 1e3), (1e3, 0.4))
+  spot = Spot {
+    life: Interval { start: -half_life, end: half_life },
+    peak_time: -0.1,
+    latitude: 20.0,
+    longitude: 50.0,
+    radius: 40.0,
+  }
+
+  setup = Setup { star: star_with(period), placed_spots: [spot] }
+  expect flux(setup, -0.5, 0.5).is_near(mean_of_instants(setup, -0.5, 0.5), 1e-6)
+}
+
+test "a long exposure follows a flare through many turns" {
+  flare = Flare { peak_time: 0.0, width: 1.0, amplitude: 1.0, latitude: 0.0, longitude: 0.0 }
+  setup = Setup { star: star_with(0.004), placed_flares: [flare] }
+
+  // Over a turn, a point on the equator shows 1 / pi of its light.
+  faded = 0.689 / 1.6 * (1.0 - (-1.6).exp()) + 0.303 / 0.2783 * (1.0 - (-0.2783).exp())
+  expect flux(setup, 0.0, 1.0).is_near(1.0 + faded / pi, 1e-6)
+}
+
+test "a long exposure notices a small planet pass over a flare" {
+  flare = Flare { peak_time: -0.5, width: 1.0, amplitude: 1.0, latitude: 0.0, longitude: 17.0 }
+  orbit = Orbit { period: 2.0 * pi * 1e3, transit_time: 0.0, semi_major_axis: 1e4 }
+  alone = Setup { star: star_with(1e7), placed_flares: [flare] }
+  dark = Setup { star: alone.star, planets: [Planet { radius: 0.005, orbit }] }
+
+  // At 10 radii a day, the planet takes 0.001 days to pass.
+  (x, mu) = (17.0.to_radians().sin(), 17.0.to_radians().cos())
+  hidden = 0.001 * mu * flare.brightness(0.5 + x / 10.0)
+  expected = flux(alone, -0.5, 0.5) + flux(dark, -0.5, 0.5) - 1.0 - hidden
+  expect flux(Setup { ..alone, planets: dark.planets }, -0.5, 0.5).is_near(expected, 1e-6)
+}
+
+test "a quick planet and a slow one that never meet are each charged as if they were alone" {
+  quick = Planet {
+    radius: 0.2,
+    orbit: Orbit { period: 10.0, transit_time: 0.1, semi_major_axis: 100.0, inclination: 89.8 },
+  }
+
+  slow = Planet {
+    radius: 0.1,
+    orbit: Orbit { period: 1e4, transit_time: 0.0, semi_major_axis: 100.0, inclination: 90.2 },
+  }
+
+  (start, end) = (-0.5, 0.5)
+
+  // The quick one's transit is inside the slow one's, but begins and ends before the late one's.
+  late = Planet { ..slow, orbit: Orbit { ..slow.orbit, period: 100.0, transit_time: 0.26 } }
+  planets: List<Planet> = [quick, each(slow, late)]
+
+  star = star_with(1e7)
+  truth = System(Setup { star, planets }).observe([exposure(start, end)]).truth
+  expect truth.shares[0].size == 2
+  for share in truth.shares[0] {
+    :crossing(at) = share.cause else panic("there are only planets")
+    :transit(planet) = truth.crossings[at].kind else panic("there's no neighbor")
+    expect (1.0 + share.change).is_near(
+      flux(Setup { star, planets: [planets[planet]] }, start, end),
+      1e-7,
+    )
+  }
+}
