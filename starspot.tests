@@ -214,6 +214,12 @@ test "a neighbor's planet has no secondary eclipse" {
   expect seen.samples[0].flux == 1.0 and seen.truth.crossings.is_empty()
 }
 
+test "no cause is too faint for the truth" {
+  neighbor = Neighbor { brightness: 1e-20, companion: Companion { ..companion, brightness: 0.0 } }
+  shares = System(Setup { star: even, neighbor }).observe([around(1.0)]).truth.shares[0]
+  expect shares.size == 1 and shares[0].change.is_near(-0.25e-20, 1e-28)
+}
+
 test "a transit and an eclipse at once are on different stars, so both count in full" {
   seen = System(Setup { ..plain, neighbor: binary }).observe([around(1.0)])
   expect seen.samples[0].flux.is_near(1.0 - (0.01 + 0.25 * 0.04) / 1.042, 1e-10)
@@ -343,6 +349,14 @@ test "impossible flares are refused by name" {
     == "placed_flares[0].width"
   expect refusal(Setup { ..plain, placed_flares: [Flare { ..brief_flare, amplitude: -1.0 }] })
     == "placed_flares[0].amplitude"
+  expect refusal(Setup { ..plain, placed_flares: [Flare { ..brief_flare, peak_time: 2e7 }] })
+    == "placed_flares[0].peak_time"
+  expect refusal(Setup { ..plain, placed_flares: [Flare { ..brief_flare, latitude: 91.0 }] })
+    == "placed_flares[0].latitude"
+  expect refusal(Setup { ..plain, placed_flares: [Flare { ..brief_flare, longitude: 361.0 }] })
+    == "placed_flares[0].longitude"
+  expect refusal(Setup { ..plain, flare_activity: FlareActivity { ..flaring, width: 0.0 } })
+    == "flare_activity.width"
   expect refusal(Setup { ..plain, flare_activity: FlareActivity { ..flaring, per_day: F64.nan() } })
     == "flare_activity.per_day"
   expect refusal(Setup { ..plain, flare_activity: FlareActivity { per_day: 1.0 } })
@@ -350,7 +364,20 @@ test "impossible flares are refused by name" {
 }
 
 test "an impossible neighbor is refused by name" {
+  bright_edge = LimbDarkening { linear: -0.1, quadratic: 0.0 }
   (neighbor, field) = each(
+    (Neighbor { ..binary, limb: bright_edge }, "limb.linear"),
+    (
+      Neighbor { ..binary, companion: Companion { ..companion, limb: bright_edge } },
+      "companion.limb.linear",
+    ),
+    (
+      Neighbor {
+        ..binary,
+        companion: Companion { ..companion, body: Planet { ..jupiter, radius: 0.0 } },
+      },
+      "companion.body.radius",
+    ),
     (Neighbor { brightness: -1.0 }, "brightness"),
     (Neighbor { ..binary, brightness: 0.0 }, "brightness"),
     (
