@@ -35,8 +35,8 @@ test "a long exposure follows a spot as it turns, and as it grows and decays" {
     life: Interval { start: -half_life, end: half_life },
     peak_time: -0.1,
     latitude: 20.0,
-    longitude: 50.0,
-    radius: 40.0,
+    longitude: 80.0,
+    radius: 70.0,
   }
 
   setup = Setup { star: star_with(period), placed_spots: [spot] }
