@@ -58,15 +58,11 @@ proof fn up_to<T: Exact>(
   if start < end {
     up_to(start, end - 1, first, last, events_in, is_wanted)
     one_more_cell(start, end - 1, events_in, is_wanted)
-    if first <= end - 1 <= last {
-      one_more_cell(first, end - 1, events_in, is_wanted)
-    } else {
-      filter_none(events_in(end - 1), is_wanted)
-    }
+    if not first <= end - 1 <= last { filter_none(events_in(end - 1), is_wanted) }
   }
 }
 
-pub proof fn one_more_cell<T: Exact>(
+proof fn one_more_cell<T: Exact>(
   first: Int,
   cell: Int,
   events_in: fn(Int) -> List<T>,
@@ -78,7 +74,4 @@ pub proof fn one_more_cell<T: Exact>(
     range_list(first, cell).flat_map(events_in).filter(is_wanted)
       + events_in(cell).filter(is_wanted),
   )
-
-  flat_map_join(range_list(first, cell), [cell], events_in)
-  filter_join(range_list(first, cell).flat_map(events_in), events_in(cell), is_wanted)
 }

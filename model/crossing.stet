@@ -67,8 +67,6 @@ pub fn crossings_during(body: Planet, kind: CrossingKind, span: Interval) -> Lis
     if time.start < time.end and time.overlaps(span) {
       found.push(Crossing { kind, number, time, is_observed: false })
     }
-
-    proof finds_one_more(orbit, kind, contacts, span, first, number)
   }
 
   proof finds_all(orbit, kind, contacts, span, first, last)

@@ -92,8 +92,6 @@ fn FlareActivity.peaking_in(self, seed: u64, cell: Int) -> List<Eruption> {
 
   var eruptions = List<Eruption>()
   @peaks(seed).each_in(cell, (peak_time, edit rng) => {
-    invariant every eruption in eruptions { is_from_cell(eruption, cell, widest) }
-
     amplitude = 1.0 / inverses.draw_evenly(edit rng)
     width = @width_of(amplitude)
 
@@ -125,7 +123,6 @@ pub fn FlareActivity.eruptions_during(self, seed: u64, span: Interval) -> List<E
     invariant identical(eruptions, @found(seed, span, first, cell))
 
     eruptions.append(@peaking_in(seed, cell).filter(eruption => eruption.time().overlaps(span)))
-    proof finds_one_more(self, seed, span, first, cell)
   }
 
   proof finds_all(self, seed, span, first, last)

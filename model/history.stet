@@ -81,7 +81,6 @@ fn spots_during(setup: Setup, span: Interval) -> List<Spot> {
 
   placed = setup.placed_spots.filter(spot => spot.life.overlaps(span))
   drawn = setup.spot_activity.spots_during(setup.seed, span)
-  prove identical(placed + drawn, all_spots(setup).filter(spot => spot.life.overlaps(span)))
   put_in_order(placed + drawn, life_of)
 }
 
@@ -99,7 +98,6 @@ fn flares_during(setup: Setup, span: Interval) -> List<Flare> {
   drawn = eruptions.map(eruption => flare_of(setup, eruption))
   prove identical(drawn, eruptions.map(each => sited(setup, each)))
   proof siting_keeps_times(setup, setup.flare_activity.all_eruptions(setup.seed), span)
-  prove identical(placed + drawn, all_flares(setup).filter(flare => flare.time().overlaps(span)))
   put_in_order(placed + drawn, flare => flare.time())
 }
 

@@ -52,7 +52,6 @@ pub proof fn has_the_events<T: Exact>(events: [T], time_of: fn(T) -> Interval, s
   }
 
   found = events.filter(event => time_of(event).overlaps(span))
-  is_stable(found, time_of)
   is_a_stable_sort(found, time_of)
 }
 

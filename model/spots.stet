@@ -85,7 +85,6 @@ fn SpotActivity.born_in(self, seed: u64, cell: Int) -> List<Spot> {
     invariant every spot in spots { @is_from_cell(spot, cell) }
 
     lifetime = @lifetimes().draw_evenly(edit rng)
-    prove 0.0 <= lifetime <= 1.51 * @lifetime
     proof ends_in_time(self, cell, birth, lifetime)
     hemisphere = if rng.float() < 0.5 { 1.0 } else { -1.0 }
     spots.push(Spot {
@@ -119,7 +118,6 @@ pub fn SpotActivity.spots_during(self, seed: u64, span: Interval) -> List<Spot> 
     invariant identical(spots, @found(seed, span, first, cell))
 
     spots.append(@born_in(seed, cell).filter(spot => spot.life.overlaps(span)))
-    proof finds_one_more(self, seed, span, first, cell)
   }
 
   proof finds_all(self, seed, span, first, last)

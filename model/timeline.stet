@@ -51,7 +51,6 @@ pub fn Timeline.overlapping(self, time: Interval) -> List<Int> {
 
   first = @latest_ends.partition_point(end => end <= time.start)
   last = @earliest_starts.partition_point(start => not start >= time.end)
-  prove every i in 0..first { not @events[i].overlaps(time) }
   prove every i in last..@events.size { not @events[i].overlaps(time) }
 
   var found = List<Int>()

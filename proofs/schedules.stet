@@ -141,17 +141,6 @@ proof fn are_marked(
   }
 
   has_the_events(all_crossings(setup), time_of, span)
-  prove every crossing in history.crossings { not crossing.is_observed }
-  prove every crossing in all_crossings(setup) {
-    if schedule.any(exposure => crossing.time.overlaps(exposure.time)) {
-      any listed in marked {
-        identical(listed, Crossing { ..crossing, is_observed: true })
-      }
-    }
-  } by {
-    prove crossing.time.overlaps(span)
-    prove any found in history.crossings { identical(found, crossing) }
-  }
 }
 
 // An exposure's part of a longer history is the history of its own time.

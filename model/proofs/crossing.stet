@@ -1,6 +1,6 @@
 part of crossing
 
-import ../all_time { max_cell, one_more_cell, other_cells_add_nothing }
+import ../all_time { max_cell, other_cells_add_nothing }
 
 // Whether the crossings of all the other orbits are clear of the span.
 spec fn are_orbits_around(
@@ -31,30 +31,6 @@ spec fn found_in(
   range_list(first, end)
     .flat_map(number => crossings_in(orbit, kind, contacts, number))
     .filter(crossing => crossing.time.overlaps(span))
-}
-
-proof fn finds_one_more(
-  orbit: Orbit,
-  kind: CrossingKind,
-  contacts: Interval,
-  span: Interval,
-  first: Int,
-  number: Int,
-) {
-  require first <= number
-  claim identical(
-    found_in(orbit, kind, contacts, span, first, number + 1),
-    found_in(orbit, kind, contacts, span, first, number)
-      + crossings_in(orbit, kind, contacts, number)
-        .filter(crossing => crossing.time.overlaps(span)),
-  )
-
-  one_more_cell(
-    first,
-    number,
-    each => crossings_in(orbit, kind, contacts, each),
-    crossing => crossing.time.overlaps(span),
-  )
 }
 
 proof fn finds_all(

@@ -1,6 +1,6 @@
 part of flares
 
-import ../all_time { one_more_cell, other_cells_add_nothing }
+import ../all_time { other_cells_add_nothing }
 import ../chance { is_in_cell, are_cells_around }
 
 spec fn is_from_cell(eruption: Eruption, cell: Int, widest: F64) -> Bool {
@@ -28,22 +28,6 @@ spec fn FlareActivity.found(
     .filter(eruption => eruption.time().overlaps(span))
 }
 
-proof fn finds_one_more(activity: FlareActivity, seed: u64, span: Interval, first: Int, cell: Int) {
-  require first <= cell
-  claim identical(
-    activity.found(seed, span, first, cell + 1),
-    activity.found(seed, span, first, cell)
-      + activity.eruptions_in(seed, cell).filter(eruption => eruption.time().overlaps(span)),
-  )
-
-  one_more_cell(
-    first,
-    cell,
-    each => activity.eruptions_in(seed, each),
-    eruption => eruption.time().overlaps(span),
-  )
-}
-
 proof fn finds_all(activity: FlareActivity, seed: u64, span: Interval, first: Int, last: Int) {
   widest = activity.widest()
 
@@ -66,7 +50,6 @@ proof fn finds_all(activity: FlareActivity, seed: u64, span: Interval, first: In
       first <= cell <= last or not eruption.time().overlaps(span)
     }
   } by {
-    prove is_from_cell(eruption, cell, widest)
     is_out_of_reach(widest, eruption, cell, span, first, last)
   }
 

@@ -20,7 +20,6 @@ proof fn order_survives_filter<T: Exact>(
     earlier = others.filter(other => not time_of(last).start < time_of(other).start)
     later = others.filter(other => time_of(last).start < time_of(other).start)
     filter_join(earlier + [last], later, is_kept)
-    filter_join(earlier, [last], is_kept)
     if is_kept(last) {
       filters_commute(others, is_kept, other => not time_of(last).start < time_of(other).start)
       filters_commute(others, is_kept, other => time_of(last).start < time_of(other).start)

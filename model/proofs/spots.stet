@@ -1,6 +1,6 @@
 part of spots
 
-import ../all_time { one_more_cell, other_cells_add_nothing }
+import ../all_time { other_cells_add_nothing }
 import ../chance { is_in_cell, are_cells_around }
 
 spec fn SpotActivity.is_from_cell(self, spot: Spot, cell: Int) -> Bool {
@@ -19,22 +19,6 @@ spec fn SpotActivity.found(self, seed: u64, span: Interval, first: Int, end: Int
   range_list(first, end)
     .flat_map(cell => @spots_in(seed, cell))
     .filter(spot => spot.life.overlaps(span))
-}
-
-proof fn finds_one_more(activity: SpotActivity, seed: u64, span: Interval, first: Int, cell: Int) {
-  require first <= cell
-  claim identical(
-    activity.found(seed, span, first, cell + 1),
-    activity.found(seed, span, first, cell)
-      + activity.spots_in(seed, cell).filter(spot => spot.life.overlaps(span)),
-  )
-
-  one_more_cell(
-    first,
-    cell,
-    each => activity.spots_in(seed, each),
-    spot => spot.life.overlaps(span),
-  )
 }
 
 proof fn finds_all(activity: SpotActivity, seed: u64, span: Interval, first: Int, last: Int) {
@@ -56,7 +40,6 @@ proof fn finds_all(activity: SpotActivity, seed: u64, span: Interval, first: Int
       first <= cell <= last or not spot.life.overlaps(span)
     }
   } by {
-    prove activity.is_from_cell(spot, cell)
     is_out_of_reach(activity, spot, cell, span, first, last)
   }
 
