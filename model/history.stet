@@ -109,6 +109,8 @@ fn flare_of(setup: Setup, eruption: Eruption) -> Flare {
   eruption.flare(spots_during(setup, peak), setup.star.rotation)
 }
 
+// These have names because the prover doesn't match up two closures that only read a field.
+
 pub fn life_of(spot: Spot) -> Interval { spot.life }
 
 pub fn time_of(crossing: Crossing) -> Interval { crossing.time }

@@ -116,45 +116,23 @@ pub fn Photometer.shares(self, exposure: Exposure, noise_seed: u64) -> List<Shar
     crossings: crossings.map(at => @history.crossings[at]),
   }
 
-  proof picks(@history.spots, life_of, @spots.events, exposure.time, @history.spots.size)
-  proof picks(
-    @history.flares,
-    flare => flare.time(),
-    @flares.events,
-    exposure.time,
-    @history.flares.size,
-  )
-  proof picks(
-    @history.crossings, time_of, @crossings.events, exposure.time, @history.crossings.size,
-  )
-  prove events.is_part_of(@history, exposure.time)
+  proof picks_its_part(self, exposure.time, events)
 
   own = shares_among(@setup, events, exposure, noise_seed)
-  shares = own.map(share => Share {
-    ..share,
-    cause: match share.cause {
-      :spot(at) => :spot(spots[at])
-      :flare(at) => :flare(flares[at])
-      :crossing(at) => :crossing(crossings[at])
-      :noise => :noise
-    },
-  })
-
-  prove every at, share in shares {
-    identical(
-      event_of(share.cause, @history.spots, @history.flares, @history.crossings),
-      event_of(own[at].cause, events.spots, events.flares, events.crossings),
-    ) and event_of(own[at].cause, events.spots, events.flares, events.crossings) is not none
-  }
-
-  prove are_effects(
-    by_event(shares, @history.spots, @history.flares, @history.crossings),
-    @setup,
-    events,
-    exposure,
-    noise_seed,
-  )
+  shares =
+    own.map(share => Share { ..share, cause: share.cause.renumbered(spots, flares, crossings) })
+  proof names_the_same_events(shares, @history, own, events)
   shares
+}
+
+// Turns a position among some of the events into one among all of them, given where those are.
+fn Cause.renumbered(self, spots: [Int], flares: [Int], crossings: [Int]) -> Cause {
+  match self {
+    :spot(at) => :spot(spots[at])
+    :flare(at) => :flare(flares[at])
+    :crossing(at) => :crossing(crossings[at])
+    :noise => :noise
+  }
 }
 
 // Returns an exposure's shares, given just the events that overlap it. Each names a position in

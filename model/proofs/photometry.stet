@@ -1,5 +1,46 @@
 part of photometry
 
+proof fn picks_its_part(photometer: Photometer, time: Interval, events: History) {
+  history = photometer.history
+
+  require identical(
+    events.spots,
+    positions_in(photometer.spots.events, time).map(at => history.spots[at]),
+  )
+  require identical(
+    events.flares,
+    positions_in(photometer.flares.events, time).map(at => history.flares[at]),
+  )
+  require identical(
+    events.crossings,
+    positions_in(photometer.crossings.events, time).map(at => history.crossings[at]),
+  )
+
+  claim events.is_part_of(history, time)
+
+  picks(history.spots, life_of, photometer.spots.events, time, history.spots.size)
+  picks(history.flares, flare => flare.time(), photometer.flares.events, time, history.flares.size)
+  picks(history.crossings, time_of, photometer.crossings.events, time, history.crossings.size)
+}
+
+spec fn positions_in(times: [Interval], time: Interval) -> List<Int> {
+  range_list(0, times.size).filter(at => times[at].overlaps(time))
+}
+
+proof fn names_the_same_events(shares: [Share], history: History, own: [Share], events: History) {
+  require shares.size == own.size
+  require every at, share in shares {
+    event = event_of(own[at].cause, events.spots, events.flares, events.crossings)
+    event is not none
+      and identical(event_of(share.cause, history.spots, history.flares, history.crossings), event)
+      and identical(share.change, own[at].change)
+  }
+
+  effects = by_event(shares, history.spots, history.flares, history.crossings)
+  claim identical(effects, by_event(own, events.spots, events.flares, events.crossings))
+  claim every (event, _) in effects { event is not none }
+}
+
 // Among the first `count` events, looking up the positions that overlap a time gives the events
 // that do.
 proof fn picks<T: Exact>(
