@@ -73,16 +73,27 @@ On one core, a star with ten spots and a hot Jupiter takes about 0.5 s for a mon
 The truth grows with the time that the schedule spans, so don't mix Julian dates with days from zero. Running out of memory aborts the process, unless you call inside `starspot_TRY` with a heap limit (see out/starspot_rt.h).
 
 ## What's proved
-- A crossing in the truth is marked as observed exactly when an exposure overlaps it. Finding the crossings and their times is only tested.
-- Every exposure gets a sample, whose flux is exactly 1 plus the sum of its shares. The size of each share, and which event it names, are only tested.
-- A planet whose position is behind the star has no silhouette, and hides no light at that instant. Working out the position is only tested.
-- Light is added up along rings. On each ring, a planet is charged once for each point of its arc that the nearer planets' arcs don't cover, and for no other point. The same goes for a spot and the earlier spots. Finding the arcs, choosing which bodies are nearer and close enough to matter, and adding up the rings are only tested.
-- A schedule is refused exactly when an exposure's times, length or noise are out of range. No planet is accepted whose orbit is open, has no period or runs into the star. The other refusals, and that good setups are accepted, are only tested.
+These hold for every call that returns. That no call panics is only tested.
+
+- **A schedule never changes the history.** The setup alone fixes one list of all the spots, flares and crossings that there ever are. The truth has exactly those that overlap the time that the schedule spans, in order of their starts. So two schedules list the same events wherever they both reach. That the random events have the right rates, sizes and places is only tested.
+- **An exposure gets the same sample in any schedule,** to the bit, and the same share from each event, given the same noise seed. That the sample is the right one is only tested.
+- **A crossing is marked as observed exactly when an exposure overlaps it,** and none that an exposure overlaps is left out of the truth. That goes for one crossing in each orbit of each planet, and for the neighbor's eclipses. Whether an orbit crosses its star at all, and when its contacts are, are only tested.
+- **Every exposure gets a sample, whose flux is exactly 1 plus the sum of its shares.** Each share names the noise, or an event in the truth that overlaps the exposure. The size of each share, and that it goes to the right one of those events, are only tested.
+- **A planet whose position is behind the star has no silhouette,** hides no light at that instant and shields nothing from another planet. Working out the position is only tested, and so is that such a planet hides no flare.
+- **A patch is darkened once.** This is proved in two parts, and what joins them is only tested: choosing which planets are under way and which bodies are close enough to matter, finding the arcs, and adding up the rings.
+  - At any instant, each planet is measured against just the nearer ones, with ties going to the first. So where planets hide a point of the sky, exactly one of them has no nearer one there.
+  - Light is added up along rings. On each ring, a planet is charged once for each point of its arc that the nearer planets' arcs don't cover, and for no other point. The same goes for a spot and the earlier spots. That the oldest spot is the one charged, and that a spot behind a planet isn't counted twice, are only tested.
+- **A setup is accepted exactly when all of it is within the ranges** in model/possible.stet, and a schedule exactly when each exposure's times, length and noise are in range. No planet is accepted whose orbit is open, has no period or runs into the star, and no star that has no period or whose spots are brighter than it is. The field and the reason that a refusal gives are only tested.
+
+The main claims are in starspot.stet, proofs/schedules.stet and model/layers.stet. `stet prove --list-claims` lists them all.
+
+## What's checked as it runs
+The prover can't follow a logarithm, a cube root or a sine. So the proofs about the history rest on checks that are made on every call, and that would panic rather than lose an event: no wait between random events is negative, no random flare is noticeably wider than the brightest could be, and the times, periods and lifetimes that are worked with are within bounds. Indexes and sums are checked at run time too.
 
 ## What's only tested
-- That a schedule never changes the history or another exposure's sample, on generated schedules and from four C threads at once.
-- The brightness itself, against closed forms and against a plain picture of the star that shares none of the geometry. The integrals are numerical. Tests hold a transit of an unspotted star to 1 part per million, and crowds of large spots to 10.
-- The statistics of the random spots, flares and noise.
-- That systems at the ends of the ranges don't panic. Indexes and sums are checked at run time.
+- The brightness itself, against closed forms and against a plain picture of the system that shares none of the geometry. The picture checks each cause's share, and a scan of it checks the crossings' times. The integrals are numerical. Tests hold a transit of an unspotted star and some long exposures to 1 part per million, and crowds of large spots to 10.
+- The statistics of the random spots, flares and noise, and that flares erupt from spots.
+- That four C threads can share a system.
+- That systems at the ends of the ranges don't panic.
 
 The Stet tests are beside each module and in tests/. test/hosts.sh builds and runs the C programs in hosts/c/.
