@@ -23,15 +23,7 @@ proof fn order_survives_filter<T: Exact>(
     if is_kept(last) {
       filters_commute(others, is_kept, other => not time_of(last).start < time_of(other).start)
       filters_commute(others, is_kept, other => time_of(last).start < time_of(other).start)
-      kept = events.filter(is_kept)
-      prove identical(kept, rest.filter(is_kept) + [last])
-      prove identical(kept[..kept.size - 1], rest.filter(is_kept))
-      prove identical(
-        in_order(kept, time_of),
-        earlier.filter(is_kept) + [last] + later.filter(is_kept),
-      )
     } else {
-      prove identical(events.filter(is_kept), rest.filter(is_kept))
       is_sorted_by_start(rest, time_of)
       cut_in_two(others, time_of, time_of(last).start)
       prove identical(earlier + later, others)
