@@ -94,3 +94,13 @@ test "a quick planet and a slow one that never meet are each charged as if they 
     )
   }
 }
+
+test "an exposure follows an eclipse by a body that's as large as the star, or far larger" {
+  // A twin passes dead center, and the others finish covering the star.
+  (radius, start) = each((1.0, -0.0003), (7.3, -0.0485), (100.0, -0.0629), (1000.0, -0.06378))
+  orbit = Orbit { period: 4.0, transit_time: 0.0, semi_major_axis: 10.0 * (1.0 + radius) }
+  setup = Setup { star: star_with(10.0), planets: [Planet { radius, orbit }] }
+
+  end = start + 0.000625
+  expect flux(setup, start, end).is_near(mean_of_instants(setup, start, end), 1e-6)
+}
