@@ -100,3 +100,13 @@ pub fn sum_over_disk(x: F64, y: F64, radius: F64, points: Size, f: fn(F64, F64) 
 
   total * pi * radius * radius / F64(points)
 }
+
+// The textbook area that two circles share.
+pub fn lens_area(a: F64, b: F64, apart: F64) -> F64 {
+  if apart >= a + b { return 0.0 }
+  if apart <= (a - b).abs() { return pi * min(a, b).powi(2) }
+  angle_a = ((apart * apart + a * a - b * b) / (2.0 * apart * a)).acos()
+  angle_b = ((apart * apart + b * b - a * a) / (2.0 * apart * b)).acos()
+  a * a * (angle_a - angle_a.sin() * angle_a.cos())
+    + b * b * (angle_b - angle_b.sin() * angle_b.cos())
+}

@@ -1,4 +1,5 @@
 import math { pi }
+import ./plain { lens_area }
 
 const even = LimbDarkening { linear: 0.0, quadratic: 0.0 }
 const sunlike = LimbDarkening { linear: 0.4, quadratic: 0.26 }
@@ -9,16 +10,6 @@ fn hidden_by_all(limb: LimbDarkening, bodies: [Silhouette]) -> F64 {
   var total = 0.0
   for at, body in bodies { total += hidden_light(limb, body, bodies[..at]) }
   total
-}
-
-// The textbook area that two circles share.
-fn lens_area(a: F64, b: F64, apart: F64) -> F64 {
-  if apart >= a + b { return 0.0 }
-  if apart <= (a - b).abs() { return pi * min(a, b).powi(2) }
-  angle_a = ((apart * apart + a * a - b * b) / (2.0 * apart * a)).acos()
-  angle_b = ((apart * apart + b * b - a * a) / (2.0 * apart * b)).acos()
-  a * a * (angle_a - angle_a.sin() * angle_a.cos())
-    + b * b * (angle_b - angle_b.sin() * angle_b.cos())
 }
 
 test "an evenly lit disk loses the area that's covered" {

@@ -2,12 +2,16 @@
 // wrong.
 
 import math { pi }
+import random { Rng }
 import ../starspot { System }
+import ../model/chance { Range }
 import ../model/face { Star }
 import ../model/flares { Flare }
 import ../model/interval { Interval }
 import ../model/limb { LimbDarkening }
+import ../model/neighbor { Companion, Neighbor }
 import ../model/orbit { Orbit, Planet }
+import ../model/plain { lens_area, place_on }
 import ../model/rotation { Rotation }
 import ../model/setup { Exposure, Setup }
 import ../model/spots { Spot }
@@ -103,4 +107,104 @@ test "an exposure follows an eclipse by a body that's as large as the star, or f
 
   end = start + 0.000625
   expect flux(setup, start, end).is_near(mean_of_instants(setup, start, end), 1e-6)
+}
+
+fn between(edit rng: Rng, low: F64, high: F64) -> F64 { Range { low, high }.draw_evenly(edit rng) }
+
+fn by_ratio(edit rng: Rng, low: F64, high: F64) -> F64 {
+  Range { low, high }.draw_by_ratio(edit rng)
+}
+
+// It's at conjunction on day 0, and often passes close to the star's center.
+fn crossing_body(edit rng: Rng, radius: F64) -> Planet {
+  distance = (1.0 + radius) * between(edit rng, 4.0, 20.0)
+  impact = max(radius, 1.0) * between(edit rng, -1.0, 1.0).powi(5)
+  orbit = Orbit {
+    period: 4.0,
+    transit_time: 0.0,
+    semi_major_axis: distance,
+    inclination: (impact / distance).acos().to_degrees(),
+    eccentricity: between(edit rng, 0.0, 0.3),
+    periastron: between(edit rng, -180.0, 180.0),
+    obliquity: between(edit rng, -180.0, 180.0),
+  }
+
+  Planet { radius, orbit }
+}
+
+fn any_radius(edit rng: Rng) -> F64 {
+  if rng.chance(0.2) { 1.0 } else { by_ratio(edit rng, 1e-3, 1e3) }
+}
+
+// Returns an exposure that has a moment when the body's edge is on the star's.
+fn during_ingress_or_egress(edit rng: Rng, body: Planet, crossing: Interval) -> Interval {
+  partial = crossing.length() * min(body.radius, 1.0) / (1.0 + body.radius)
+  inward = partial * [0.0, rng.float(), 1.0][rng.below(3)]
+  moment = if rng.chance(0.5) { crossing.start + inward } else { crossing.end - inward }
+  length = crossing.length() * by_ratio(edit rng, 1e-4, 0.1)
+  start = moment - length * rng.float()
+  Interval { start, end: start + length }
+}
+
+fn mean_over(time: Interval, f: fn(F64) -> F64) -> F64 {
+  List.filled_by(2000, at => f(time.start + time.length() * (F64(at) + 0.5) / 2000.0)).sum()
+    / 2000.0
+}
+
+test "an exposure loses the mean area that's covered, whatever the body's size" (seed: u64) {
+  var rng = random.new(seed)
+  body = crossing_body(edit rng, any_radius(edit rng))
+  even = LimbDarkening { linear: 0.0, quadratic: 0.0 }
+  star = Star { ..star_with(10.0), limb: even }
+  companion = Companion { brightness: 1.0, limb: even, body }
+  binary = Setup { star, neighbor: Neighbor { brightness: 1.0, companion } }
+
+  // These are a transit, and the neighbor's two eclipses.
+  (setup, in_front, lights) = each(
+    (Setup { star, planets: [body] }, body, 1.0),
+    (binary, body, 3.0),
+    (binary, body.swapped_with_star(), 3.0),
+  )
+
+  contacts = in_front.contacts() else return
+  time = during_ingress_or_egress(
+    edit rng,
+    in_front,
+    contacts.counted_from(-in_front.orbit.transit_time),
+  )
+  covered = mean_over(time, instant => {
+    place = place_on(body.orbit, instant)
+    behind = if place.z > 0.0 { 1.0 } else { body.radius }
+    lens_area(1.0, body.radius, place.x.hypot(place.y)) / (pi * behind * behind)
+  })
+
+  expect ((1.0 - flux(setup, time.start, time.end)) * lights).is_near(covered, 1e-6)
+}
+
+test "each share is the mean of its parts, when bodies of any size cross a spot together" (
+  seed: u64,
+) {
+  set_time_limit(120s)
+  var rng = random.new(seed)
+  planets = List.filled_by(2, _ => crossing_body(edit rng, any_radius(edit rng)))
+  spot = Spot {
+    life: Interval { start: -10.0, end: 10.0 },
+    peak_time: 0.0,
+    latitude: between(edit rng, -40.0, 40.0),
+    longitude: between(edit rng, -70.0, 70.0),
+    radius: between(edit rng, 2.0, 30.0),
+  }
+
+  time = during_ingress_or_egress(edit rng, planets[0], planets[0].contacts() else return)
+  cuts = List.filled_by(8, at => time.start + time.length() * F64(at) / 7.0)
+  schedule = [Exposure { time }] + List.filled_by(7, at => exposure(cuts[at], cuts[at + 1]))
+  shares = System(Setup { star: star_with(10.0), placed_spots: [spot], planets })
+    .observe(schedule).truth.shares
+
+  in_parts = shares[1..].join([])
+  for share in shares[0] + in_parts {
+    whole = shares[0].filter(each => each.cause == share.cause).sum(each => each.change)
+    mean = in_parts.filter(each => each.cause == share.cause).sum(each => each.change) / 7.0
+    expect whole.is_near(mean, 2e-6)
+  }
 }
