@@ -114,3 +114,40 @@ pub fn integrate_rounded(over: Interval, tolerance: F64, f: fn(F64) -> F64) -> F
     f(over.start + length * u * u * (3.0 - 2.0 * u)) * length * 6.0 * u * (1.0 - u)
   })
 }
+
+// Enough to pin a jump to a ten-millionth of the interval.
+const max_halvings = 24
+
+// Integrates a function that may have a corner or a steep rise anywhere. Unlike `integrate`, it
+// looks at the ends of each panel, so it can only miss a change that's undone within a quarter of
+// the interval. The tolerance is for each such place.
+pub fn integrate_abrupt(over: Interval, tolerance: F64, f: fn(F64) -> F64) -> F64 {
+  close_in(over, (f(over.start), f(over.middle()), f(over.end)), tolerance, max_halvings, f)
+}
+
+// Uses Boole's rule on five even points, given the values at the ends and the middle. It judges the
+// error by how far they are from a parabola, since two rules may agree by chance at a corner.
+fn close_in(
+  over: Interval,
+  known: (F64, F64, F64),
+  tolerance: F64,
+  halvings: Size,
+  f: fn(F64) -> F64,
+) -> F64 {
+  require halvings <= max_halvings
+  decreases halvings
+
+  (left, right) =
+    (Interval { ..over, end: over.middle() }, Interval { ..over, start: over.middle() })
+  (a, c, e) = known
+  (b, d) = (f(left.middle()), f(right.middle()))
+
+  // A jump between two points can be misjudged by up to a fifth of its height.
+  error = max((d - a - 3.0 * (c - b)).abs(), (e - b - 3.0 * (d - c)).abs()) / 5.0 * over.length()
+  if halvings > 0 and error > tolerance {
+    return close_in(left, (a, b, c), tolerance, halvings - 1, f)
+      + close_in(right, (c, d, e), tolerance, halvings - 1, f)
+  }
+
+  (7.0 * (a + e) + 32.0 * (b + d) + 12.0 * c) / 90.0 * over.length()
+}

@@ -13,6 +13,14 @@ test "a corner and a jump are closed in on" {
   expect integrate(unit, 1e-10, x => if x < 0.3 { 1.0 } else { 0.0 }).is_near(0.3, 1e-9)
 }
 
+test "a corner or a jump is found wherever it is, even beside an end" {
+  for step in 0..=1000 {
+    at = F64(step) / 1000.0
+    expect integrate_abrupt(unit, 1e-7, x => max(at - x, 0.0)).is_near(at * at / 2.0, 1e-7)
+    expect integrate_abrupt(unit, 1e-7, x => if x < at { 1.0 } else { 0.0 }).is_near(at, 1e-7)
+  }
+}
+
 test "a tolerance that can't be met still gives an answer" {
   expect integrate(unit, 0.0, x => x.sqrt()).is_near(2.0 / 3.0, 1e-14)
 }

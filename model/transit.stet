@@ -1,6 +1,6 @@
 // Adds up the light that crossing bodies hide over time.
 
-import ./calculus { each_point, split_at }
+import ./calculus { each_step, integrate_abrupt, split_at }
 import ./interval { Interval }
 import ./layers { nearer_than }
 import ./orbit { Orbit, Planet }
@@ -14,10 +14,14 @@ pub fn Transit.counted_from(self, origin: F64) -> Transit {
   Transit { planet: Planet { ..@planet, orbit }, time: @time.counted_from(origin) }
 }
 
-// Enough for an error of about a millionth of the star's light as a planet enters or leaves.
-const steps_per_transit = 200.0
+// Enough to notice a planet pass over a spot or another planet. Within a step, the integral closes
+// in on whatever is quicker, such as a giant covering the star.
+const steps_per_transit = 100.0
 
-// Returns the longest step of time that follows all of these transits closely.
+// The error that's aimed for in the mean over a step, as a part of the star's light.
+const mean_tolerance = 5e-7
+
+// Returns the longest step of time that follows all of these transits.
 pub fn transit_step(transits: [Transit]) -> F64 {
   (transits.map(transit => transit.time.length()).min() else F64.infinity()) / steps_per_transit
 }
@@ -73,9 +77,13 @@ pub fn total_hidden(
 
     under_way = positions.map(at => transits[at])
     planets = under_way.map(transit => transit.planet)
-    each_point(part, min(longest_step, transit_step(under_way)), (time, weight) => {
+    each_step(part, min(longest_step, transit_step(under_way)), step => {
       for at, position in positions {
-        totals[position] += weight * hidden_by(planets, at, time, light_behind)
+        totals[position] += integrate_abrupt(
+          step,
+          mean_tolerance * step.length(),
+          time => hidden_by(planets, at, time, light_behind),
+        )
       }
     })
   }
