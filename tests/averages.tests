@@ -11,7 +11,7 @@ import ../model/interval { Interval }
 import ../model/limb { LimbDarkening }
 import ../model/neighbor { Companion, Neighbor }
 import ../model/orbit { Orbit, Planet }
-import ../model/plain { lens_area, place_on }
+import ../model/plain { lens_area, place_of_flare, place_on }
 import ../model/rotation { Rotation }
 import ../model/setup { Exposure, Setup }
 import ../model/spots { Spot }
@@ -207,4 +207,63 @@ test "each share is the mean of its parts, when bodies of any size cross a spot 
     mean = in_parts.filter(each => each.cause == share.cause).sum(each => each.change) / 7.0
     expect whole.is_near(mean, 2e-6)
   }
+}
+
+// Returns a flare that's at this point of the sky at this time, on a star that's seen edge on.
+fn flare_at(star: Star, time: F64, x: F64, y: F64) -> Flare {
+  longitude = x.atan2(max(1.0 - x * x - y * y, 0.0).sqrt()).to_degrees()
+  Flare {
+    peak_time: time - 0.1,
+    width: 0.2,
+    amplitude: 3.0,
+    latitude: y.asin().to_degrees(),
+    longitude: longitude - 360.0 * 0.1 / star.rotation.period,
+  }
+}
+
+// Whether the star is in a flare's way, and then whether each planet is.
+fn in_the_way(setup: Setup, flare: Flare, time: F64) -> List<Bool> {
+  point = place_of_flare(setup.star, flare, time)
+  [point.z < 0.0] + setup.planets.map(planet => {
+    place = place_on(planet.orbit, time)
+    place.z > 0.0 and (place.x - point.x).hypot(place.y - point.y) < planet.radius
+  })
+}
+
+// Adds up a flare's light in short steps, which are shorter still where the view of it changes.
+fn plain_light(setup: Setup, flare: Flare, start: F64, end: F64) -> F64 {
+  (middle, blockers) = ((start + end) / 2.0, in_the_way(setup, flare, start))
+  if end - start > 4e-5 or (end - start > 1e-13 and blockers != in_the_way(setup, flare, end)) {
+    return plain_light(setup, flare, start, middle) + plain_light(setup, flare, middle, end)
+  }
+
+  if blockers.has(true) { return 0.0 }
+  flare.brightness(middle - flare.peak_time) * place_of_flare(setup.star, flare, middle).z
+    * (end - start)
+}
+
+test "a flare's light arrives just while it's in view, however brief the change" (seed: u64) {
+  var rng = random.new(seed)
+  star = star_with(by_ratio(edit rng, 0.5, 30.0))
+  planets = [by_ratio(edit rng, 1e-3, 0.3), 0.2].map(radius => crossing_body(edit rng, radius))
+
+  // At this moment, the flare is just inside the star's edge, or the planet's front, back or side.
+  moment = between(edit rng, -0.02, 0.02)
+  (place, next) = (place_on(planets[0].orbit, moment), place_on(planets[0].orbit, moment + 1e-6))
+  angle = (next.y - place.y).atan2(next.x - place.x) + F64(each(0..4)) * pi / 2.0
+  (from_x, from_y, radius) = each((place.x, place.y, planets[0].radius), (0.0, 0.0, 1.0))
+  inside = radius * (1.0 - by_ratio(edit rng, 1e-6, 0.1))
+  (x, y) = (from_x + inside * angle.cos(), from_y + inside * angle.sin())
+  if x.hypot(y) >= 1.0 { return }
+
+  flare = flare_at(star, moment, x, y)
+  setup = Setup { star, placed_flares: [flare], planets }
+  (start, end) = (moment - by_ratio(edit rng, 1e-7, 3e-3), moment + by_ratio(edit rng, 1e-7, 3e-3))
+  shares = System(setup).observe([exposure(start, end)]).truth.shares[0]
+
+  light = plain_light(setup, flare, start, moment) + plain_light(setup, flare, moment, end)
+  expect shares
+    .filter(share => share.cause is :flare(_))
+    .sum(share => share.change)
+    .is_near(light / (end - start), 1e-6)
 }
