@@ -3,6 +3,7 @@
 #include <stdio.h>
 #include <stdlib.h>
 #include <string.h>
+#include <time.h>
 
 #include "starspot.h"
 
@@ -99,8 +100,48 @@ static void test_refusals(void) {
   starspot_drop_System(&system);
 }
 
+enum { DAYS = 60 };
+
+// Returns the processor time that it takes to observe all the days, in this many exposures.
+static double seconds_to_observe(const starspot_System *system, size_t count, double *mean_flux) {
+  starspot_Exposure schedule[DAYS];
+  for (size_t at = 0; at < count; at++) {
+    schedule[at] = (starspot_Exposure){.time = {DAYS * at / count, DAYS * (at + 1) / count}};
+  }
+
+  clock_t began = clock();
+  starspot_Observation seen = observe(system, schedule, count);
+  double seconds = (double)(clock() - began) / CLOCKS_PER_SEC;
+
+  *mean_flux = 0;
+  for (size_t at = 0; at < count; at++) *mean_flux += seen.samples.data[at].flux / count;
+  starspot_drop_Observation(&seen);
+  return seconds;
+}
+
+static void expect_a_long_exposure_to_cost_what_its_days_do(starspot_Setup setup) {
+  starspot_System system = make(setup);
+  double whole, daily;
+  double ratio = seconds_to_observe(&system, 1, &whole) / seconds_to_observe(&system, DAYS, &daily);
+  starspot_drop_System(&system);
+
+  printf("One exposure took %.1f times as long as its days.\n", ratio);
+  EXPECT(fabs(whole - daily) < 1e-6);
+  EXPECT(ratio < 4);  // It should be about 1, and the rest is for a busy machine.
+}
+
+static const starspot_SpotActivity brief_spots = {
+    .count = 5, .lifetime = 1, .radius = {2, 8}, .latitude = {5, 35}};
+
+static void test_a_long_exposure_of_brief_spots(void) {
+  starspot_Setup setup = with_planets(NULL, 0);
+  setup.spot_activity = brief_spots;
+  expect_a_long_exposure_to_cost_what_its_days_do(setup);
+}
+
 int main(void) {
   test_a_transit_and_its_truth();
   test_refusals();
+  test_a_long_exposure_of_brief_spots();
   puts("The C tests passed.");
 }
