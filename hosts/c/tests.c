@@ -139,9 +139,30 @@ static void test_a_long_exposure_of_brief_spots(void) {
   expect_a_long_exposure_to_cost_what_its_days_do(setup);
 }
 
+// Each kind of event comes hundreds of times, and only a few are under way at once.
+static void test_long_exposures_of_every_kind_of_event(void) {
+  starspot_Planet quick = jupiter;
+  quick.orbit.period = 0.4;
+  starspot_Setup transits = with_planets(&quick, 1);
+  expect_a_long_exposure_to_cost_what_its_days_do(transits);
+
+  starspot_Setup eclipses = with_planets(NULL, 0);
+  eclipses.neighbor = (starspot_Neighbor){
+      .brightness = 1, .companion = {.is_some = true, .value = {.brightness = 0.01, .body = quick}}};
+  expect_a_long_exposure_to_cost_what_its_days_do(eclipses);
+
+  starspot_Setup busy = transits;
+  busy.flare_activity = (starspot_FlareActivity){.per_day = 20, .amplitude = {0.001, 0.1}, .width = 0.002};
+  expect_a_long_exposure_to_cost_what_its_days_do(busy);
+
+  busy.spot_activity = brief_spots;
+  expect_a_long_exposure_to_cost_what_its_days_do(busy);
+}
+
 int main(void) {
   test_a_transit_and_its_truth();
   test_refusals();
+  test_long_exposures_of_every_kind_of_event();
   test_a_long_exposure_of_brief_spots();
   puts("The C tests passed.");
 }
