@@ -183,21 +183,26 @@ fn totals_of(setup: Setup, events: History, exposure: Interval) -> List<(Cause, 
   totals
 }
 
-// Cuts a time wherever a spot's growth changes, so that no spot can slip between two steps, and
-// visits each part with the longest step that follows the star's face closely in it.
-fn each_smooth_part(star: Star, spots: [Spot], time: Interval, visit: fn(Interval, F64)) {
+// Cuts a time wherever a spot's growth changes, so that no spot can slip between two steps. Visits
+// each part with the longest step that follows the star's face closely in it, and the positions of
+// the spots that are alive in it.
+fn each_smooth_part(star: Star, spots: [Spot], time: Interval, visit: fn(Interval, F64, [Int])) {
   for part in split_at(time, spots.flat_map(spot => spot.turning_points())) {
-    step = spots.map(spot => min(spot.step(part), star.rotation.step())).min()
-    visit(part, step else F64.infinity())
+    positions = List.filled_by(spots.size, at => at).filter(at => spots[at].life.overlaps(part))
+    step = positions.map(at => min(spots[at].step(part), star.rotation.step())).min()
+    visit(part, step else F64.infinity(), positions)
   }
 }
 
 fn spot_losses(star: Star, spots: [Spot], time: Interval) -> List<F64> {
   var losses = List.filled(spots.size, 0.0)
-  each_smooth_part(star, spots, time, (part, step) => each_point(part, step, (instant, weight) => {
-    face = Face(star, spots, instant)
-    for at in 0..spots.size { losses[at] += weight * face.spot_loss(at) }
-  }))
+  each_smooth_part(star, spots, time, (part, step, positions) => {
+    alive = positions.map(at => spots[at])
+    each_point(part, step, (instant, weight) => {
+      face = Face(star, alive, instant)
+      for at, position in positions { losses[position] += weight * face.spot_loss(at) }
+    })
+  })
 
   losses
 }
@@ -206,12 +211,13 @@ fn transit_losses(star: Star, transits: [Transit], spots: [Spot], time: Interval
   if transits.is_empty() { return [] }
 
   var losses = List.filled(transits.size, 0.0)
-  each_smooth_part(star, spots, time, (part, step) => {
+  each_smooth_part(star, spots, time, (part, step, positions) => {
+    alive = positions.map(at => spots[at])
     hidden = total_hidden(
       transits,
       part,
       step,
-      (instant, body, nearer) => Face(star, spots, instant).hidden_light(body, nearer),
+      (instant, body, nearer) => Face(star, alive, instant).hidden_light(body, nearer),
     )
     for at in 0..transits.size { losses[at] += hidden[at] }
   })

@@ -35,9 +35,8 @@ pub fn Spot.turning_points(self) -> List<F64> { [@life.start, @peak_time, @life.
 // Enough to follow a spot that grows or decays faster than the star turns.
 const steps_per_stage = 50.0
 
-// Returns the longest step that follows its growth closely, in a time between its turning points.
+// Returns the longest step that follows its growth closely, in a time between two turning points.
 pub fn Spot.step(self, time: Interval) -> F64 {
-  if not @life.overlaps(time) { return F64.infinity() }
   stage = if time.start < @peak_time { @peak_time - @life.start } else { @life.end - @peak_time }
 
   // A peak may be so close to the start that dividing would leave no step at all.
