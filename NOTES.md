@@ -4,6 +4,9 @@
 - **What is a dip?** Detection belongs to the pipeline, so the library sets no threshold. It splits every sample's departure from 1 among its causes, and so explains whatever the search calls a dip.
 - **Does touching count as overlapping?** No. An exposure that ends at the instant of first contact hasn't observed the crossing. Any longer overlap has, however faint the dip.
 - **Does shear move a spot, or stretch it?** Both. Each latitude of a spot turns at its own rate.
+- **Must the planets be possible together?** No, each is checked alone. Two that would collide are accepted, and so are two whose periods and distances imply different masses for the star.
+- **Are the ranges wide enough?** A planet under 0.001 of its star's radius is refused, which rules out an Earth at a giant of ten solar radii. So is limb darkening with a negative linear term, which some fits give.
+- **Should a negligible share be dropped?** None is, so that the faintest true cause is kept. But then the arithmetic can leave a share, of 3e-10 at most in trials, to a planet that's wholly behind another or over a black spot. Go by a share's size, and not by whether it's there.
 
 ## Rules that must always hold
 1. A patch hidden by two planets is darkened only once. So is one that lies in two spots, or in a spot behind a planet.
@@ -22,5 +25,5 @@
 - A flare is a point. It's foreshortened, and unseen on the far side or behind a planet. What a planet hides of it comes off the flare's share.
 - Planets give no light and don't pull on each other or on the star, and light takes no time to travel. The same goes for the neighbor's companion, except that it may shine.
 - Noise is Gaussian, and depends on the two seeds and the exposure's start and end. Two exposures with the same times get the same draw. Noise can take a flux below zero.
-- A cause that changed nothing in a sample has no share in it, even if it's an observed crossing.
+- A share that comes to exactly 0 is left out, even if it's an observed crossing's.
 - Ranges that come from the arithmetic and not from physics: times are within 10 million days of zero, an exposure lasts at least 1e-9 days, eccentricity is at most 0.99, and the equator may lap the poles at most 1,000 times in a spot's life.

@@ -68,7 +68,7 @@ out/starspot.h describes every field. Times are in days, angles in degrees, and 
 | A wrong period | Gaps in the schedule. `is_observed` says which crossings were missed |
 
 ## Time and memory
-On one core, a star with ten spots and a hot Jupiter takes about 0.5 s for a month of two-minute exposures, and 8 s for four years of half-hour ones. A million exposures take 30 s and 300 MB. Overlapping spots cost the most, and a thousand at once take 0.2 s an exposure.
+On one core, a star with ten spots and a hot Jupiter takes about 0.5 s for a month of two-minute exposures, and 12 s for four years of half-hour ones. A million exposures take 30 s and 300 MB. Overlapping spots cost the most, and a thousand at once take 0.2 s an exposure.
 
 The truth grows with the time that the schedule spans, so don't mix Julian dates with days from zero. Running out of memory aborts the process, unless you call inside `starspot_TRY` with a heap limit (see out/starspot_rt.h).
 
@@ -91,7 +91,8 @@ The main claims are in starspot.stet, proofs/schedules.stet and model/layers.ste
 The prover can't follow a logarithm, a cube root or a sine. So the proofs about the history rest on checks that are made on every call, and that would panic rather than lose an event: no wait between random events is negative, no random flare is noticeably wider than the brightest could be, and the times, periods and lifetimes that are worked with are within bounds. Indexes and sums are checked at run time too.
 
 ## What's only tested
-- The brightness itself, against closed forms and against a plain picture of the system that shares none of the geometry. The picture checks each cause's share, and a scan of it checks the crossings' times. The integrals are numerical. Tests hold a transit of an unspotted star and some long exposures to 1 part per million, and crowds of large spots to 10.
+- The brightness itself, against closed forms and against a plain picture of the system that shares none of the geometry. The picture checks each cause's share, and a scan of it checks the crossings' times. The integrals are numerical. Tests hold these to 1 part per million: a transit or an eclipse of an unspotted star by a body of any size, a flare that goes behind a planet or the star's edge, and some long exposures. They hold crowds of large spots to 10.
+- That one long exposure takes about as much work as the same time in pieces.
 - The statistics of the random spots, flares and noise, and that flares erupt from spots.
 - That four C threads can share a system.
 - That systems at the ends of the ranges don't panic.
