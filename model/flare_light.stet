@@ -1,7 +1,6 @@
 // How much of a flare's light reaches the observer.
 
-import arrays
-import vectors { vec2 }
+import vectors { Vec2, vec2 }
 import ./calculus { boundary, each_step, integrate, split_at }
 import ./flares { Flare }
 import ./interval { Interval }
@@ -24,14 +23,17 @@ fn light_at(flare: Flare, rotation: Rotation, transits: [Transit], days: F64) ->
   if mu <= 0.0 or is_hidden { 0.0 } else { flare.brightness(days) * mu }
 }
 
+// Returns a planet's place on the sky, counted from the flare's.
+fn offset(flare: Flare, rotation: Rotation, planet: Planet, days: F64) -> Vec2<F64> {
+  apart = planet.orbit.position(flare.peak_time + days) - flare.point(rotation, days)
+  vec2(apart.x, apart.y)
+}
+
 // Returns when a planet is closest to the flare on the sky, if both move straight for a step. That
 // may be outside the step, and is NaN if they keep pace.
 fn closest_approach(flare: Flare, rotation: Rotation, planet: Planet, step: Interval) -> F64 {
-  [from, to] = arrays.map([step.start, step.end], days => {
-    apart = planet.orbit.position(flare.peak_time + days) - flare.point(rotation, days)
-    vec2(apart.x, apart.y)
-  })
-
+  from = offset(flare, rotation, planet, step.start)
+  to = offset(flare, rotation, planet, step.end)
   step.start - step.length() * from.dot(to - from) / (to - from).length_squared()
 }
 
