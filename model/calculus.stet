@@ -42,12 +42,26 @@ pub fn each_step(whole: Interval, longest: F64, visit: fn(Interval)) {
   }
 }
 
+// A straight line that stands in for a function over a short stretch, and has the same integral.
+// It's `rise` higher at the end than at the start.
+pub data Ramp { over: Interval, mean: F64, rise: F64 }
+
+pub fn Ramp.at(self, x: F64) -> F64 { @mean + @rise * ((x - @over.middle()) / @over.length()) }
+
 // Visits points and weights for integrating something that's smooth over each step, by the
-// two-point Gauss rule. The weights add up to the interval's length.
-pub fn each_point(whole: Interval, longest_step: F64, visit: fn(F64, F64)) {
+// two-point Gauss rule. The weights add up to the interval's length. `follow` gets a ramp for each
+// step, through the values that `visit` returned.
+pub fn each_point(
+  whole: Interval,
+  longest_step: F64,
+  visit: fn(F64, F64) -> F64,
+  follow: fn(Ramp),
+) {
   each_step(whole, longest_step, step => {
     half = step.length() / 2.0
-    for side in [-1.0, 1.0] { visit(step.middle() + side * half / 3.0.sqrt(), half) }
+    early = visit(step.middle() - half / 3.0.sqrt(), half)
+    late = visit(step.middle() + half / 3.0.sqrt(), half)
+    follow(Ramp { over: step, mean: (early + late) / 2.0, rise: (late - early) * 3.0.sqrt() })
   })
 }
 
@@ -120,9 +134,14 @@ const max_halvings = 24
 
 // Integrates a function that may have a corner or a steep rise anywhere. Unlike `integrate`, it
 // looks at the ends of each panel, so it can only miss a change that's undone within a quarter of
-// the interval. The tolerance is for each such place.
-pub fn integrate_abrupt(over: Interval, tolerance: F64, f: fn(F64) -> F64) -> F64 {
-  close_in(over, (f(over.start), f(over.middle()), f(over.end)), tolerance, max_halvings, f)
+// the interval. The tolerance is for each such place. `follow` gets a ramp for each panel.
+pub fn integrate_abrupt(
+  over: Interval,
+  tolerance: F64,
+  f: fn(F64) -> F64,
+  follow: fn(Ramp),
+) -> F64 {
+  close_in(over, (f(over.start), f(over.middle()), f(over.end)), tolerance, max_halvings, f, follow)
 }
 
 // Uses Boole's rule on five even points, given the values at the ends and the middle. It judges the
@@ -133,6 +152,7 @@ fn close_in(
   tolerance: F64,
   halvings: Size,
   f: fn(F64) -> F64,
+  follow: fn(Ramp),
 ) -> F64 {
   require halvings <= max_halvings
   decreases halvings
@@ -145,9 +165,11 @@ fn close_in(
   // A jump between two points can be misjudged by up to a fifth of its height.
   error = max((d - a - 3.0 * (c - b)).abs(), (e - b - 3.0 * (d - c)).abs()) / 5.0 * over.length()
   if halvings > 0 and error > tolerance {
-    return close_in(left, (a, b, c), tolerance, halvings - 1, f)
-      + close_in(right, (c, d, e), tolerance, halvings - 1, f)
+    return close_in(left, (a, b, c), tolerance, halvings - 1, f, follow)
+      + close_in(right, (c, d, e), tolerance, halvings - 1, f, follow)
   }
 
-  (7.0 * (a + e) + 32.0 * (b + d) + 12.0 * c) / 90.0 * over.length()
+  mean = (7.0 * (a + e) + 32.0 * (b + d) + 12.0 * c) / 90.0
+  follow(Ramp { over, mean, rise: e - a })
+  mean * over.length()
 }

@@ -16,8 +16,9 @@ test "a corner and a jump are closed in on" {
 test "a corner or a jump is found wherever it is, even beside an end" {
   for step in 0..=1000 {
     at = F64(step) / 1000.0
-    expect integrate_abrupt(unit, 1e-7, x => max(at - x, 0.0)).is_near(at * at / 2.0, 1e-7)
-    expect integrate_abrupt(unit, 1e-7, x => if x < at { 1.0 } else { 0.0 }).is_near(at, 1e-7)
+    expect integrate_abrupt(unit, 1e-7, x => max(at - x, 0.0), _ => {}).is_near(at * at / 2.0, 1e-7)
+    expect integrate_abrupt(unit, 1e-7, x => if x < at { 1.0 } else { 0.0 }, _ => {})
+      .is_near(at, 1e-7)
   }
 }
 
@@ -53,6 +54,42 @@ test "steps are equal, and cover the interval" {
 
 test "the points of each step are exact for a cubic" {
   var total = 0.0
-  each_point(unit, each(0.3, 1.0, F64.infinity()), (x, weight) => { total += weight * x.powi(3) })
+  each_point(
+    unit,
+    each(0.3, 1.0, F64.infinity()),
+    (x, weight) => {
+      total += weight * x.powi(3)
+      x.powi(3)
+    },
+    _ => {},
+  )
   expect total.is_near(0.25, 1e-15)
+}
+
+// Checks that the ramps go end to end across the unit interval, and keep close to f.
+fn expect_to_follow(ramps: [Ramp], f: fn(F64) -> F64, tolerance: F64) {
+  var reached = 0.0
+  for ramp in ramps {
+    expect ramp.over.start == reached
+    reached = ramp.over.end
+    for x in [ramp.over.start, ramp.over.middle(), ramp.over.end] {
+      expect ramp.at(x).is_near(f(x), tolerance)
+    }
+  }
+
+  expect reached == 1.0
+}
+
+test "the ramps of even steps follow a curve, and have its integral" {
+  var ramps = List<Ramp>()
+  each_point(unit, 0.01, (x, _) => x * x, ramp => ramps.push(ramp))
+  expect_to_follow(ramps, x => x * x, 2e-5)
+  expect ramps.sum(ramp => ramp.mean * ramp.over.length()).is_near(1.0 / 3.0, 1e-15)
+}
+
+test "the ramps of panels follow a corner, and have its integral" {
+  var ramps = List<Ramp>()
+  area = integrate_abrupt(unit, 1e-9, x => (x - 0.3).abs(), ramp => ramps.push(ramp))
+  expect_to_follow(ramps, x => (x - 0.3).abs(), 1e-4)
+  expect ramps.sum(ramp => ramp.mean * ramp.over.length()).is_near(area, 1e-15)
 }

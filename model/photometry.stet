@@ -198,10 +198,22 @@ fn spot_losses(star: Star, spots: [Spot], time: Interval) -> List<F64> {
   var losses = List.filled(spots.size, 0.0)
   each_smooth_part(star, spots, time, (part, step, positions) => {
     alive = positions.map(at => spots[at])
-    each_point(part, step, (instant, weight) => {
-      face = Face(star, alive, instant)
-      for at, position in positions { losses[position] += weight * face.spot_loss(at) }
-    })
+    each_point(
+      part,
+      step,
+      (instant, weight) => {
+        face = Face(star, alive, instant)
+        var left = 1.0
+        for at, position in positions {
+          loss = face.spot_loss(at)
+          losses[position] += weight * loss
+          left -= loss
+        }
+
+        left
+      },
+      _ => {},
+    )
   })
 
   losses
@@ -218,6 +230,7 @@ fn transit_losses(star: Star, transits: [Transit], spots: [Spot], time: Interval
       part,
       step,
       (instant, body, nearer) => Face(star, alive, instant).hidden_light(body, nearer),
+      _ => {},
     )
     for at in 0..transits.size { losses[at] += hidden[at] }
   })
@@ -239,6 +252,7 @@ fn eclipse_loss(neighbor: Neighbor, crossing: Crossing, exposure: Interval) -> F
     exposure.counted_from(exposure.start),
     F64.infinity(),
     (_, body, nearer) => hidden_light(eclipse.limb, body, nearer),
+    _ => {},
   )
   eclipse.brightness * hidden[0]
 }

@@ -1,6 +1,6 @@
 // Adds up the light that crossing bodies hide over time.
 
-import ./calculus { each_step, integrate_abrupt, split_at }
+import ./calculus { Ramp, each_step, integrate_abrupt, split_at }
 import ./interval { Interval }
 import ./layers { nearer_than }
 import ./orbit { Orbit, Planet }
@@ -62,12 +62,14 @@ fn outlines_of(planets: [Planet], time: F64) -> List<Silhouette?> {
 }
 
 // Returns the light that each transit hides in all of this time, in days of the star's full light.
-// The star's face has to change smoothly throughout, on the scale of `longest_step`.
+// The star's face has to change smoothly throughout, on the scale of `longest_step`. `follow` gets
+// ramps of what each transit hides, which overlap where the transits do.
 pub fn total_hidden(
   transits: [Transit],
   span: Interval,
   longest_step: F64,
   light_behind: fn(F64, Silhouette, [Silhouette]) -> F64,
+  follow: fn(Ramp),
 ) -> List<F64> {
   var totals = List.filled(transits.size, 0.0)
   for part in split_at_contacts(span, transits) {
@@ -83,6 +85,7 @@ pub fn total_hidden(
           step,
           mean_tolerance * step.length(),
           time => hidden_by(planets, at, time, light_behind),
+          follow,
         )
       }
     })

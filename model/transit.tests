@@ -23,6 +23,7 @@ fn means(transits: [Transit], start: F64, end: F64) -> List<F64> {
     Interval { start, end },
     F64.infinity(),
     (_, body, nearer) => hidden_light(even, body, nearer),
+    _ => {},
   ).map(total => total / (end - start))
 }
 
