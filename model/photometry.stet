@@ -2,11 +2,12 @@
 
 part proofs/photometry
 
-import ./calculus { each_point, split_at }
+import ./calculus { Ramp, each_point, split_at }
 import ./crossing { Crossing }
 import ./face { Face, Star }
 import ./flare_light { light_received }
 import ./flares { Flare }
+import ./flicker { Flicker }
 import ./history { History, life_of, time_of }
 import ./interval { Interval }
 import ./neighbor { Neighbor }
@@ -17,7 +18,8 @@ import ./spots { Spot }
 import ./timeline { Timeline }
 import ./transit { Transit, total_hidden }
 
-// Each number is a position in the truth's list of that kind of event.
+// Each number is a position in the truth's list of that kind of event, or for the flicker, in the
+// setup's list. Callers in C keep the cases' numbers, so a new one goes at the end.
 pub type Cause =
   // What the spot takes, whether or not a planet is in front of it.
   | spot(Int)
@@ -26,12 +28,14 @@ pub type Cause =
   // What the crossing hides of the light that the spots have left.
   | crossing(Int)
   | noise
+  // What arrives of the pulsation, in the light that spots and planets leave.
+  | pulsation(Int)
 
 // What one cause adds to a sample's flux. It's negative if the cause takes light away.
 pub data Share { cause: Cause, change: F64 }
 
 // A cause by what it is, since its position depends on the schedule.
-pub spec type Event = spot(Spot) | flare(Flare) | crossing(Crossing) | noise
+pub spec type Event = spot(Spot) | flare(Flare) | crossing(Crossing) | noise | pulsation(Int)
 
 pub spec fn event_of(
   cause: Cause,
@@ -44,6 +48,7 @@ pub spec fn event_of(
     :flare(at) => :flare(try flares.get(at))
     :crossing(at) => :crossing(try crossings.get(at))
     :noise => :noise
+    :pulsation(at) => :pulsation(at)
   }
 }
 
@@ -131,7 +136,7 @@ fn Cause.renumbered(self, spots: [Int], flares: [Int], crossings: [Int]) -> Caus
     :spot(at) => :spot(spots[at])
     :flare(at) => :flare(flares[at])
     :crossing(at) => :crossing(crossings[at])
-    :noise => :noise
+    :noise | :pulsation(_) => self
   }
 }
 
@@ -151,10 +156,12 @@ fn totals_of(setup: Setup, events: History, exposure: Interval) -> List<(Cause, 
   // Counting from the exposure's start keeps the digits that a Julian date would lose.
   origin = exposure.start
   time = exposure.counted_from(origin)
-  var totals = List<(Cause, F64)>()
+  var totals = List<(Cause, F64)>(), flicker = Flicker(setup, exposure)
 
   spots = events.spots.map(spot => spot.counted_from(origin))
-  for at, loss in spot_losses(setup.star, spots, time) { totals.push((:spot(at), -loss)) }
+  for at, loss in spot_losses(setup.star, spots, time, left => flicker.add(left)) {
+    totals.push((:spot(at), -loss))
+  }
 
   var transit_positions = List<Int>(), transits = List<Transit>()
   for at, crossing in events.crossings {
@@ -171,7 +178,13 @@ fn totals_of(setup: Setup, events: History, exposure: Interval) -> List<(Cause, 
     }
   }
 
-  for at, loss in transit_losses(setup.star, transits, spots, time) {
+  for at, loss in transit_losses(
+    setup.star,
+    transits,
+    spots,
+    time,
+    hidden => flicker.subtract(hidden),
+  ) {
     totals.push((:crossing(transit_positions[at]), -loss))
   }
 
@@ -179,6 +192,10 @@ fn totals_of(setup: Setup, events: History, exposure: Interval) -> List<(Cause, 
     light = light_received(flare.counted_from(origin), setup.star.rotation, transits, time)
     totals.push((:flare(at), light))
   }
+
+  // What's added and subtracted wouldn't cancel exactly.
+  if transits.any(transit => transit.covers_star(time)) { return totals }
+  for at, total in flicker.pulsation_totals { totals.push((:pulsation(at), total)) }
 
   totals
 }
@@ -194,32 +211,35 @@ fn each_smooth_part(star: Star, spots: [Spot], time: Interval, visit: fn(Interva
   }
 }
 
-fn spot_losses(star: Star, spots: [Spot], time: Interval) -> List<F64> {
+// `follow` gets ramps of the light that the spots leave, which cover all of the time.
+fn spot_losses(star: Star, spots: [Spot], time: Interval, follow: fn(Ramp)) -> List<F64> {
   var losses = List.filled(spots.size, 0.0)
   each_smooth_part(star, spots, time, (part, step, positions) => {
     alive = positions.map(at => spots[at])
-    each_point(
-      part,
-      step,
-      (instant, weight) => {
-        face = Face(star, alive, instant)
-        var left = 1.0
-        for at, position in positions {
-          loss = face.spot_loss(at)
-          losses[position] += weight * loss
-          left -= loss
-        }
+    each_point(part, step, (instant, weight) => {
+      face = Face(star, alive, instant)
+      var left = 1.0
+      for at, position in positions {
+        loss = face.spot_loss(at)
+        losses[position] += weight * loss
+        left -= loss
+      }
 
-        left
-      },
-      _ => {},
-    )
+      left
+    }, follow)
   })
 
   losses
 }
 
-fn transit_losses(star: Star, transits: [Transit], spots: [Spot], time: Interval) -> List<F64> {
+// `follow` gets ramps of what each transit hides of that light.
+fn transit_losses(
+  star: Star,
+  transits: [Transit],
+  spots: [Spot],
+  time: Interval,
+  follow: fn(Ramp),
+) -> List<F64> {
   if transits.is_empty() { return [] }
 
   var losses = List.filled(transits.size, 0.0)
@@ -230,7 +250,7 @@ fn transit_losses(star: Star, transits: [Transit], spots: [Spot], time: Interval
       part,
       step,
       (instant, body, nearer) => Face(star, alive, instant).hidden_light(body, nearer),
-      _ => {},
+      follow,
     )
     for at in 0..transits.size { losses[at] += hidden[at] }
   })

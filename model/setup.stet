@@ -6,6 +6,7 @@ import ./flares { Flare, FlareActivity }
 import ./interval { Interval }
 import ./neighbor { Neighbor }
 import ./orbit { Planet }
+import ./pulsation { Pulsation }
 import ./spots { Spot, SpotActivity }
 
 // Everything that decides a system's history.
@@ -21,6 +22,8 @@ pub data Setup {
   placed_flares: List<Flare> = [],
   planets: List<Planet> = [],
   neighbor: Neighbor = Neighbor {},
+  // Their amplitudes may add up to 0.5.
+  pulsations: List<Pulsation> = [],
 }
 
 // One opening of the shutter.

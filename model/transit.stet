@@ -14,6 +14,16 @@ pub fn Transit.counted_from(self, origin: F64) -> Transit {
   Transit { planet: Planet { ..@planet, orbit }, time: @time.counted_from(origin) }
 }
 
+// Whether the body hides the whole star for all of a time. That can only begin and end once in a
+// crossing, so it's enough to look at the ends.
+pub fn Transit.covers_star(self, time: Interval) -> Bool {
+  [time.start, time.end].all(instant => {
+    @time.has(instant)
+      and @planet.silhouette(instant) is some(body)
+      and body.distance_to(0.0, 0.0) + 1.0 <= body.radius
+  })
+}
+
 // Enough to notice a planet pass over a spot or another planet. Within a step, the integral closes
 // in on whatever is quicker, such as a giant covering the star.
 const steps_per_transit = 100.0
