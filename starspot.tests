@@ -4,6 +4,7 @@ import ./model/flares { FlareActivity }
 import ./model/limb { LimbDarkening }
 import ./model/neighbor { Companion, Neighbor }
 import ./model/orbit { Orbit, Planet }
+import ./model/pulsation { Pulsation }
 import ./model/rotation { Rotation }
 import ./model/spots { SpotActivity }
 
@@ -394,4 +395,37 @@ test "an impossible neighbor is refused by name" {
   )
 
   expect refusal(Setup { ..plain, neighbor }) == "neighbor.{field}"
+}
+
+fn wave(amplitude: F64) -> Pulsation { Pulsation { amplitude, period: 1.0, peak_time: 0.0 } }
+
+test "an impossible pulsation is refused by name" {
+  (bad, field) = each(
+    (wave(-1e-9), "amplitude"),
+    (wave(F64.nan()), "amplitude"),
+    (wave(F64.infinity()), "amplitude"),
+    (Pulsation { ..wave(0.0), period: 0.00009 }, "period"),
+    (Pulsation { ..wave(0.1), period: 10_001.0 }, "period"),
+    (Pulsation { ..wave(0.1), period: F64.nan() }, "period"),
+    (Pulsation { ..wave(0.1), peak_time: -2e7 }, "peak_time"),
+    (Pulsation { ..wave(0.1), peak_time: F64.nan() }, "peak_time"),
+  )
+
+  expect refusal(Setup { ..plain, pulsations: [wave(0.1), bad] }) == "pulsations[1].{field}"
+}
+
+test "the pulsation that takes the amplitudes over a half is refused" {
+  expect refusal(Setup { ..plain, pulsations: [wave(0.25), wave(0.25), wave(0.0)] }) == "nothing"
+  expect refusal(Setup { ..plain, pulsations: [wave(0.25), wave(0.25), wave(1e-12)] })
+    == "pulsations[2].amplitude"
+  expect System(Setup { ..plain, pulsations: [wave(0.3), wave(0.3), wave(0.1)] }) fails Problem {
+    field: "pulsations[1].amplitude",
+    reason: "takes the sum of the amplitudes to 0.6, which is more than 0.5",
+  }
+}
+
+test "decimals that add up to the limit are accepted, however they round" {
+  count = each(5, 10, 25, 50, 100, 1000)
+  expect refusal(Setup { ..plain, pulsations: List.filled(count, wave(0.5 / F64(count))) })
+    == "nothing"
 }

@@ -8,6 +8,7 @@ import ./limb { LimbDarkening }
 import ./neighbor { Neighbor }
 import ./orbit { Planet }
 import ./possible
+import ./pulsation { Pulsation }
 import ./rotation { Rotation }
 import ./setup { Exposure, Setup }
 import ./spots { Spot, SpotActivity }
@@ -177,6 +178,36 @@ fn check_neighbor(neighbor: Neighbor) fails Problem {
   })
 }
 
+const max_pulsation = 0.5
+
+fn check_flicker_days(field: Str, days: F64) fails Problem { check_range(field, days, 1e-4, 1e4) }
+
+fn check_pulsation(pulsation: Pulsation) fails Problem {
+  claim succeeds == possible.is_possible_pulsation(pulsation)
+
+  check_range("amplitude", pulsation.amplitude, 0.0, max_pulsation)
+  check_flicker_days("period", pulsation.period)
+  check_time("peak_time", pulsation.peak_time)
+}
+
+// Names the first entry of a list that takes the sum of its amplitudes over the limit.
+fn check_total(name: Str, amplitudes: [F64], limit: F64) fails Problem {
+  claim succeeds == possible.stays_within(amplitudes, limit)
+
+  var total = 0.0
+  for at, amplitude in amplitudes {
+    total += amplitude
+
+    // Decimals that add up to the limit may come to a little more as doubles, with each addition.
+    if not total <= limit * (1.0 + F64(at) * F64.epsilon()) {
+      fail Problem {
+        field: "{name}[{at}].amplitude",
+        reason: "takes the sum of the amplitudes to {total}, which is more than {limit}",
+      }
+    }
+  }
+}
+
 pub fn check_setup(setup: Setup) fails Problem {
   claim succeeds == possible.is_possible(setup)
 
@@ -188,6 +219,8 @@ pub fn check_setup(setup: Setup) fails Problem {
   check_each("placed_flares", setup.placed_flares, check_flare)
   check_each("planets", setup.planets, check_planet)
   check_part("neighbor", () => check_neighbor(setup.neighbor))
+  check_each("pulsations", setup.pulsations, check_pulsation)
+  check_total("pulsations", setup.pulsations.map(each => each.amplitude), max_pulsation)
 }
 
 fn check_exposure(exposure: Exposure) fails Problem {

@@ -7,6 +7,7 @@ import ./flares { Flare, FlareActivity }
 import ./limb { LimbDarkening }
 import ./neighbor { Neighbor }
 import ./orbit { Planet }
+import ./pulsation { Pulsation }
 import ./rotation { Rotation }
 import ./setup { Setup }
 import ./spots { Spot, SpotActivity }
@@ -19,6 +20,8 @@ pub spec fn is_possible(setup: Setup) -> Bool {
     and setup.placed_flares.all(flare => is_possible_flare(flare))
     and setup.planets.all(planet => is_possible_planet(planet))
     and is_possible_neighbor(setup.neighbor)
+    and setup.pulsations.all(pulsation => is_possible_pulsation(pulsation))
+    and stays_within(setup.pulsations.map(each => each.amplitude), 0.5)
 }
 
 spec fn is_possible_limb(limb: LimbDarkening) -> Bool {
@@ -97,4 +100,17 @@ pub spec fn is_possible_neighbor(neighbor: Neighbor) -> Bool {
         and is_possible_limb(companion.limb)
         and is_possible_planet(companion.body)
     }
+}
+
+pub spec fn is_possible_pulsation(pulsation: Pulsation) -> Bool {
+  0.0 <= pulsation.amplitude <= 0.5
+    and 1e-4 <= pulsation.period <= 1e4
+    and -1e7 <= pulsation.peak_time <= 1e7
+}
+
+// Whether the running sum never passes the limit by more than a rounding for each addition.
+pub spec fn stays_within(amplitudes: [F64], limit: F64) -> Bool {
+  every at in 0..amplitudes.size {
+    amplitudes[..at + 1].sum() <= limit * (1.0 + F64(at) * F64.epsilon())
+  }
 }
