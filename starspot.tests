@@ -1,6 +1,7 @@
 import ./model/chance { Range }
 import ./model/face { Star }
 import ./model/flares { FlareActivity }
+import ./model/granulation { Granulation }
 import ./model/limb { LimbDarkening }
 import ./model/neighbor { Companion, Neighbor }
 import ./model/orbit { Orbit, Planet }
@@ -397,6 +398,23 @@ test "an impossible neighbor is refused by name" {
   expect refusal(Setup { ..plain, neighbor }) == "neighbor.{field}"
 }
 
+fn grain(amplitude: F64) -> Granulation { Granulation { amplitude, timescale: 0.01 } }
+
+test "an impossible granulation is refused by name" {
+  (bad, field) = each(
+    (grain(-1e-9), "amplitude"),
+    (grain(F64.nan()), "amplitude"),
+    (grain(0.03), "amplitude"),
+    (Granulation { amplitude: 0.001, timescale: 0.0 }, "timescale"),
+    (Granulation { amplitude: 0.0, timescale: 10_001.0 }, "timescale"),
+    (Granulation { amplitude: 0.001, timescale: F64.nan() }, "timescale"),
+  )
+
+  expect refusal(Setup { ..plain, granulations: [bad] }) == "granulations[0].{field}"
+  expect refusal(Setup { ..plain, granulations: [grain(0.015), grain(0.006), grain(0.001)] })
+    == "granulations[1].amplitude"
+}
+
 fn wave(amplitude: F64) -> Pulsation { Pulsation { amplitude, period: 1.0, peak_time: 0.0 } }
 
 test "an impossible pulsation is refused by name" {
@@ -425,7 +443,9 @@ test "the pulsation that takes the amplitudes over a half is refused" {
 }
 
 test "decimals that add up to the limit are accepted, however they round" {
-  count = each(5, 10, 25, 50, 100, 1000)
+  count = each(1, 2, 5, 10, 20, 25, 50, 100, 1000)
+  expect refusal(Setup { ..plain, granulations: List.filled(count, grain(0.02 / F64(count))) })
+    == "nothing"
   expect refusal(Setup { ..plain, pulsations: List.filled(count, wave(0.5 / F64(count))) })
     == "nothing"
 }

@@ -3,6 +3,7 @@
 import ./chance { Range }
 import ./face { Star }
 import ./flares { Flare, FlareActivity }
+import ./granulation { Granulation }
 import ./interval { Interval }
 import ./limb { LimbDarkening }
 import ./neighbor { Neighbor }
@@ -178,9 +179,17 @@ fn check_neighbor(neighbor: Neighbor) fails Problem {
   })
 }
 
+const max_granulation = 0.02
 const max_pulsation = 0.5
 
 fn check_flicker_days(field: Str, days: F64) fails Problem { check_range(field, days, 1e-4, 1e4) }
+
+fn check_granulation(granulation: Granulation) fails Problem {
+  claim succeeds == possible.is_possible_granulation(granulation)
+
+  check_range("amplitude", granulation.amplitude, 0.0, max_granulation)
+  check_flicker_days("timescale", granulation.timescale)
+}
 
 fn check_pulsation(pulsation: Pulsation) fails Problem {
   claim succeeds == possible.is_possible_pulsation(pulsation)
@@ -219,6 +228,8 @@ pub fn check_setup(setup: Setup) fails Problem {
   check_each("placed_flares", setup.placed_flares, check_flare)
   check_each("planets", setup.planets, check_planet)
   check_part("neighbor", () => check_neighbor(setup.neighbor))
+  check_each("granulations", setup.granulations, check_granulation)
+  check_total("granulations", setup.granulations.map(each => each.amplitude), max_granulation)
   check_each("pulsations", setup.pulsations, check_pulsation)
   check_total("pulsations", setup.pulsations.map(each => each.amplitude), max_pulsation)
 }

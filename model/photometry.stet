@@ -28,14 +28,22 @@ pub type Cause =
   // What the crossing hides of the light that the spots have left.
   | crossing(Int)
   | noise
-  // What arrives of the pulsation, in the light that spots and planets leave.
+  // What arrives of the granulation, in the light that spots and planets leave.
+  | granulation(Int)
+  // Likewise, what arrives of the pulsation.
   | pulsation(Int)
 
 // What one cause adds to a sample's flux. It's negative if the cause takes light away.
 pub data Share { cause: Cause, change: F64 }
 
 // A cause by what it is, since its position depends on the schedule.
-pub spec type Event = spot(Spot) | flare(Flare) | crossing(Crossing) | noise | pulsation(Int)
+pub spec type Event =
+  | spot(Spot)
+  | flare(Flare)
+  | crossing(Crossing)
+  | noise
+  | granulation(Int)
+  | pulsation(Int)
 
 pub spec fn event_of(
   cause: Cause,
@@ -48,6 +56,7 @@ pub spec fn event_of(
     :flare(at) => :flare(try flares.get(at))
     :crossing(at) => :crossing(try crossings.get(at))
     :noise => :noise
+    :granulation(at) => :granulation(at)
     :pulsation(at) => :pulsation(at)
   }
 }
@@ -136,7 +145,7 @@ fn Cause.renumbered(self, spots: [Int], flares: [Int], crossings: [Int]) -> Caus
     :spot(at) => :spot(spots[at])
     :flare(at) => :flare(flares[at])
     :crossing(at) => :crossing(crossings[at])
-    :noise | :pulsation(_) => self
+    :noise | :granulation(_) | :pulsation(_) => self
   }
 }
 
@@ -195,6 +204,7 @@ fn totals_of(setup: Setup, events: History, exposure: Interval) -> List<(Cause, 
 
   // What's added and subtracted wouldn't cancel exactly.
   if transits.any(transit => transit.covers_star(time)) { return totals }
+  for at, total in flicker.granulation_totals { totals.push((:granulation(at), total)) }
   for at, total in flicker.pulsation_totals { totals.push((:pulsation(at), total)) }
 
   totals

@@ -4,6 +4,7 @@
 
 import ./face { Star }
 import ./flares { Flare, FlareActivity }
+import ./granulation { Granulation }
 import ./limb { LimbDarkening }
 import ./neighbor { Neighbor }
 import ./orbit { Planet }
@@ -20,6 +21,8 @@ pub spec fn is_possible(setup: Setup) -> Bool {
     and setup.placed_flares.all(flare => is_possible_flare(flare))
     and setup.planets.all(planet => is_possible_planet(planet))
     and is_possible_neighbor(setup.neighbor)
+    and setup.granulations.all(granulation => is_possible_granulation(granulation))
+    and stays_within(setup.granulations.map(each => each.amplitude), 0.02)
     and setup.pulsations.all(pulsation => is_possible_pulsation(pulsation))
     and stays_within(setup.pulsations.map(each => each.amplitude), 0.5)
 }
@@ -100,6 +103,10 @@ pub spec fn is_possible_neighbor(neighbor: Neighbor) -> Bool {
         and is_possible_limb(companion.limb)
         and is_possible_planet(companion.body)
     }
+}
+
+pub spec fn is_possible_granulation(granulation: Granulation) -> Bool {
+  0.0 <= granulation.amplitude <= 0.02 and 1e-4 <= granulation.timescale <= 1e4
 }
 
 pub spec fn is_possible_pulsation(pulsation: Pulsation) -> Bool {

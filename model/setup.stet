@@ -3,6 +3,7 @@
 
 import ./face { Star }
 import ./flares { Flare, FlareActivity }
+import ./granulation { Granulation }
 import ./interval { Interval }
 import ./neighbor { Neighbor }
 import ./orbit { Planet }
@@ -11,7 +12,7 @@ import ./spots { Spot, SpotActivity }
 
 // Everything that decides a system's history.
 pub data Setup {
-  // Decides the random spots and flares.
+  // Decides the random spots and flares, and the granulations.
   seed: u64 = 0,
   star: Star,
   spot_activity: SpotActivity = SpotActivity {},
@@ -22,6 +23,8 @@ pub data Setup {
   placed_flares: List<Flare> = [],
   planets: List<Planet> = [],
   neighbor: Neighbor = Neighbor {},
+  // Their amplitudes may add up to 0.02.
+  granulations: List<Granulation> = [],
   // Their amplitudes may add up to 0.5.
   pulsations: List<Pulsation> = [],
 }

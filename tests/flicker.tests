@@ -1,8 +1,10 @@
 // Tries granulations and pulsations on whole systems.
 
 import ../starspot { Observation, System }
+import ../model/chance { Range }
 import ../model/face { Star }
-import ../model/flares { Flare }
+import ../model/flares { Flare, FlareActivity }
+import ../model/granulation { Granulation }
 import ../model/interval { Interval }
 import ../model/limb { LimbDarkening }
 import ../model/neighbor { Companion, Neighbor }
@@ -11,7 +13,7 @@ import ../model/photometry { Cause, Share }
 import ../model/pulsation { Pulsation }
 import ../model/rotation { Rotation }
 import ../model/setup { Exposure, Setup }
-import ../model/spots { Spot }
+import ../model/spots { Spot, SpotActivity }
 
 const even = Star {
   limb: LimbDarkening { linear: 0.0, quadratic: 0.0 },
@@ -125,4 +127,107 @@ test "the neighbor's eclipse hides none of a pulsation" {
   companion = Companion { brightness: 1.0, limb: even.limb, body: planet(3.0) }
   setup = Setup { ..pulsing, neighbor: Neighbor { brightness: 2.0, companion } }
   expect flux(setup, -0.025, 0.025).is_near((1.006366 + 1.0) / 4.0, 1e-6)
+}
+
+const grain = Granulation { amplitude: 1e-4, timescale: 0.01 }
+const boiling = Setup { star: even, granulations: [grain] }
+
+fn back_to_back(setup: Setup, length: F64, count: Size = 100_000) -> Observation {
+  System(setup)
+    .observe(List.filled_by(count, at => exposure(F64(at) * length, F64(at + 1) * length)))
+}
+
+// In parts per million, squared.
+fn covariance(seen: Observation, lag: Size) -> F64 {
+  mean = seen.samples.sum(sample => sample.flux - 1.0) / F64(seen.samples.size)
+  offsets = seen.samples.map(sample => (sample.flux - 1.0 - mean) * 1e6)
+  List.filled_by(offsets.size - lag, at => offsets[at] * offsets[at + lag]).sum()
+    / F64(offsets.size - lag)
+}
+
+test "longer exposures of a granulation scatter less, and are less like the next" {
+  (length, scatter, likeness) =
+    each((0.001, 98.4, 0.94), (0.01, 85.8, 0.54), (0.1, 42.4, 0.06), (1.0, 14.1, 0.01))
+  seen = back_to_back(boiling, length)
+  expect covariance(seen, 0).sqrt().is_near(scatter, 0.03 * scatter)
+  expect (covariance(seen, 1) / covariance(seen, 0)).is_near(likeness, 0.03)
+}
+
+test "a second granulation is independent of the first, and leaves it as it was" {
+  (one, two) = (
+    back_to_back(boiling, 0.01),
+    back_to_back(Setup { ..boiling, granulations: [grain, grain] }, 0.01),
+  )
+  expect covariance(two, 0).sqrt().is_near(121.3, 0.03 * 121.3)
+  expect two.truth.shares.all(
+    shares => shares.map(share => share.cause) == [:granulation(0), :granulation(1)]
+  )
+  expect two.truth.shares.map(shares => shares[0]) == one.truth.shares.map(shares => shares[0])
+}
+
+test "an amplitude only scales a granulation, and a neighbor dilutes it" {
+  setup = Setup { ..boiling, planets: [planet(0.5)] }
+  changes = [
+    setup,
+    Setup { ..setup, granulations: [Granulation { ..grain, amplitude: 3e-4 }] },
+    Setup { ..setup, neighbor: Neighbor { brightness: 1.0 } },
+  ].map(each => change_by(observe(each, -0.1, 0.0).truth.shares[0], :granulation(0)))
+  expect changes[0] != 0.0
+    and changes[1].is_near(3.0 * changes[0], 1e-18)
+    and changes[2] == changes[0] / 2.0
+}
+
+test "a granulation has no share without an amplitude, or when the star is wholly covered" {
+  silent = Setup { star: even, granulations: [Granulation { ..grain, amplitude: 0.0 }] }
+  expect observe(silent, -0.025, 0.025).truth.shares[0].is_empty()
+  covered = observe(Setup { ..boiling, planets: [planet(3.0)] }, -0.025, 0.025)
+  expect covered.truth.shares[0].map(share => share.cause) == [:crossing(0)]
+}
+
+const active = Setup {
+  ..boiling,
+  spot_activity: SpotActivity {
+    count: 8.0,
+    lifetime: 10.0,
+    radius: Range { low: 3.0, high: 15.0 },
+    latitude: Range { low: 0.0, high: 30.0 },
+  },
+  flare_activity: FlareActivity {
+    per_day: 30.0,
+    amplitude: Range { low: 0.001, high: 0.1 },
+    width: 0.01,
+  },
+  planets: [planet(0.1)],
+}
+
+// A transit begins in it.
+const ingress = Exposure { time: Interval { start: 3.92, end: 3.96 }, noise: 1e-4 }
+
+fn granulation_at_ingress(setup: Setup, noise_seed: u64) -> F64 {
+  change_by(System(setup).observe([ingress], noise_seed).truth.shares[0], :granulation(0))
+}
+
+test "an active star's granulation is the mean of a thousand pieces" {
+  pieces = List.filled_by(1000, at => exposure(3.92 + F64(at) * 4e-5, 3.92 + F64(at + 1) * 4e-5))
+  mean = System(active)
+      .observe(pieces).truth.shares
+      .sum(shares => change_by(shares, :granulation(0)))
+    / 1000.0
+  expect granulation_at_ingress(active, 0).is_near(mean, 1e-7)
+}
+
+test "the star's seed decides a granulation, and the noise seed doesn't" {
+  expect granulation_at_ingress(active, 1) == granulation_at_ingress(active, 0)
+  expect granulation_at_ingress(Setup { ..boiling, seed: 1 }, 0)
+    != granulation_at_ingress(boiling, 0)
+  expect granulation_at_ingress(Setup { ..active, seed: 1 }, 0) != granulation_at_ingress(active, 0)
+}
+
+test "a granulation changes nothing else in the truth" {
+  with_it = System(active).observe([ingress]).truth
+  without = System(Setup { ..active, granulations: [] }).observe([ingress]).truth
+  expect not without.spots.is_empty() and not without.flares.is_empty()
+  expect (with_it.spots, with_it.flares, with_it.crossings)
+    == (without.spots, without.flares, without.crossings)
+  expect with_it.shares[0].filter(share => share.cause != :granulation(0)) == without.shares[0]
 }

@@ -104,7 +104,7 @@ fn describe(seen: Observation, share: Share) -> Text {
     :spot(at) => "{seen.truth.spots[at]}"
     :flare(at) => "{seen.truth.flares[at]}"
     :crossing(at) => "{seen.truth.crossings[at]}"
-    :noise | :pulsation(_) => "{share.cause}"
+    :noise | :granulation(_) | :pulsation(_) => "{share.cause}"
   }
 
   "{share.change} from {event}"
@@ -190,7 +190,7 @@ test "only an event that overlaps an exposure is blamed, and only flares brighte
           and truth.crossings[at].is_observed
           and truth.crossings[at].time.overlaps(exposure.time)
         :noise => true
-        :pulsation(_) => false
+        :granulation(_) | :pulsation(_) => false
       }
     }
   }
