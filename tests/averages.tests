@@ -7,11 +7,14 @@ import ../starspot { System }
 import ../model/chance { Range }
 import ../model/face { Star }
 import ../model/flares { Flare }
+import ../model/granulation { Granulation }
 import ../model/interval { Interval }
 import ../model/limb { LimbDarkening }
 import ../model/neighbor { Companion, Neighbor }
 import ../model/orbit { Orbit, Planet }
+import ../model/photometry { Cause, Share }
 import ../model/plain { lens_area, place_of_flare, place_on }
+import ../model/pulsation { Pulsation }
 import ../model/rotation { Rotation }
 import ../model/setup { Exposure, Setup }
 import ../model/spots { Spot }
@@ -206,6 +209,78 @@ test "each share is the mean of its parts, when bodies of any size cross a spot 
     whole = shares[0].filter(each => each.cause == share.cause).sum(each => each.change)
     mean = in_parts.filter(each => each.cause == share.cause).sum(each => each.change) / 7.0
     expect whole.is_near(mean, 2e-6)
+  }
+}
+
+// Its period and timescale may be anything from a small part of an exposure to much more.
+fn with_flicker(edit rng: Rng, setup: Setup, time: Interval) -> Setup {
+  days = max(time.length() * by_ratio(edit rng, 0.01, 10.0), 1e-4)
+  Setup {
+    ..setup,
+    seed: rng.next(),
+    granulations: [Granulation { amplitude: 0.01, timescale: days }],
+    pulsations: [Pulsation { amplitude: 0.01, period: days, peak_time: rng.float() }],
+  }
+}
+
+fn change_by(shares: [Share], cause: Cause) -> F64 {
+  shares.filter(share => share.cause == cause).sum(share => share.change)
+}
+
+fn in_pieces(time: Interval, count: Size) -> List<Exposure> {
+  cuts = List.filled_by(count + 1, at => time.start + time.length() * F64(at) / F64(count))
+  List.filled_by(count, at => exposure(cuts[at], cuts[at + 1]))
+}
+
+// The next two tests allow a quarter of the thousandth of the amplitude that NOTES.md does.
+const flicker_margin = 2.5e-6
+
+test "the flicker arrives through the area that's uncovered, whatever the body's size" (seed: u64) {
+  set_time_limit(120s)
+  var rng = random.new(seed)
+  body = crossing_body(edit rng, any_radius(edit rng))
+  time = during_ingress_or_egress(edit rng, body, body.contacts() else return)
+  star = Star { ..star_with(10.0), limb: LimbDarkening { linear: 0.0, quadratic: 0.0 } }
+  bare = with_flicker(edit rng, Setup { star }, time)
+  shares = System(Setup { ..bare, planets: [body] }).observe([Exposure { time }]).truth.shares[0]
+
+  pieces = in_pieces(time, 4000)
+  unhidden = System(bare).observe(pieces).truth.shares
+  uncovered = pieces.map(piece => {
+    place = place_on(body.orbit, piece.time.middle())
+    1.0 - lens_area(1.0, body.radius, place.x.hypot(place.y)) / pi
+  })
+
+  for cause in [Cause.granulation(0), Cause.pulsation(0)] {
+    mean = List.filled_by(4000, at => change_by(unhidden[at], cause) * uncovered[at]).sum() / 4000.0
+    expect change_by(shares, cause).is_near(mean, flicker_margin)
+  }
+}
+
+test "the flicker is the mean of its parts, as large spots turn and grow behind planets" (
+  seed: u64,
+) {
+  set_time_limit(120s)
+  var rng = random.new(seed)
+  planets = List.filled_by(2, _ => crossing_body(edit rng, any_radius(edit rng)))
+  time = during_ingress_or_egress(edit rng, planets[0], planets[0].contacts() else return)
+  spot = Spot {
+    life: Interval {
+      start: time.start - time.length() * by_ratio(edit rng, 0.01, 100.0),
+      end: time.start + time.length() * by_ratio(edit rng, 0.5, 100.0),
+    },
+    peak_time: time.start,
+    latitude: between(edit rng, -40.0, 40.0),
+    longitude: between(edit rng, -120.0, 120.0),
+    radius: between(edit rng, 10.0, 90.0),
+  }
+
+  star = star_with(max(time.length() * by_ratio(edit rng, 3.0, 300.0), 1e-3))
+  setup = with_flicker(edit rng, Setup { star, placed_spots: [spot], planets }, time)
+  shares = System(setup).observe([Exposure { time }] + in_pieces(time, 7)).truth.shares
+  for cause in [Cause.granulation(0), Cause.pulsation(0)] {
+    expect change_by(shares[0], cause)
+      .is_near(change_by(shares[1..].join([]), cause) / 7.0, flicker_margin)
   }
 }
 

@@ -5,10 +5,13 @@ import ../starspot { System }
 import ../model/chance { Range }
 import ../model/face { Star }
 import ../model/flares { Flare, FlareActivity }
+import ../model/granulation { Granulation }
 import ../model/interval { Interval }
 import ../model/limb { LimbDarkening }
 import ../model/neighbor { Companion, Neighbor }
 import ../model/orbit { Orbit, Planet }
+import ../model/photometry { Cause }
+import ../model/pulsation { Pulsation }
 import ../model/rotation { Rotation }
 import ../model/setup { Exposure, Setup }
 import ../model/spots { Spot, SpotActivity }
@@ -115,6 +118,55 @@ test "no accepted system panics, or loses more light than it has" (seed: u64) {
     + seen.truth.shares[0].sum(share => if share.cause is :flare(_) { 0.0 } else { share.change })
   expect seen.samples[0].flux.is_finite()
   expect -1e-5 <= left <= 1.0
+}
+
+fn with_odd_flicker(edit rng: Rng, setup: Setup) -> Setup {
+  Setup {
+    ..setup,
+    granulations: [Granulation { amplitude: 0.02, timescale: pick(edit rng, [1e-4, 1.0, 1e4]) }],
+    pulsations: [
+      Pulsation {
+        amplitude: 0.5,
+        period: pick(edit rng, [1e-4, 1.0, 1e4]),
+        peak_time: pick(edit rng, [-1e7, 0.0, 1e7]),
+      },
+    ],
+  }
+}
+
+// Checks that each share of the flicker is the mean of two pieces', to a thousandth of its
+// amplitude.
+fn expect_flicker_to_add_up(setup: Setup, start: F64, cut: F64, end: F64) {
+  times = [Interval { start, end }, Interval { start, end: cut }, Interval { start: cut, end }]
+  shares = System(setup).observe(times.map(time => Exposure { time })).truth.shares
+  for (cause, amplitude) in [(Cause.granulation(0), 0.02), (Cause.pulsation(0), 0.5)] {
+    means = shares.map(own => own.filter(share => share.cause == cause).sum(share => share.change))
+    expect means[0].is_near(
+      (means[1] * (cut - start) + means[2] * (end - cut)) / (end - start),
+      amplitude / 1000.0,
+    )
+  }
+}
+
+test "the flicker of any accepted system is the mean of its pieces" (seed: u64) {
+  set_time_limit(120s)
+  var rng = random.new(seed)
+  date = pick(edit rng, [0.0, 2_457_000.0, -9_999_999.0])
+  quiet = Setup { ..odd_setup(edit rng, date), neighbor: Neighbor {} }
+  start = date - pick(edit rng, [0.0, 2e-9, 1e-5])
+  cut = start + pick(edit rng, [2e-9, 1e-5])
+  expect_flicker_to_add_up(
+    with_odd_flicker(edit rng, quiet),
+    start,
+    cut,
+    cut + pick(edit rng, [2e-9, 1e-5]),
+  )
+}
+
+test "an exposure of all the accepted times flickers as its pieces do" (seed: u64) {
+  var rng = random.new(seed)
+  setup = with_odd_flicker(edit rng, Setup { seed, star: odd_setup(edit rng, 0.0).star })
+  expect_flicker_to_add_up(setup, -1e7, pick(edit rng, [-1e7 + 2e-9, 0.0, 1234.5, 1e7 - 2e-9]), 1e7)
 }
 
 // The history's proofs rest on limits that are checked as it runs, which no accepted input may

@@ -1,16 +1,18 @@
 // Tries the rules of NOTES.md on whole systems, with everything happening at once.
 
 import math { pi }
-import ../starspot { Observation, System }
+import ../starspot { Observation, System, Truth }
 import ../model/chance { Range }
 import ../model/face { Star }
 import ../model/flares { Flare, FlareActivity }
+import ../model/granulation { Granulation }
 import ../model/interval { Interval }
 import ../model/limb { LimbDarkening }
 import ../model/neighbor { Companion, Neighbor }
 import ../model/orbit { Orbit, Planet }
 import ../model/photometry { Share }
 import ../model/plain { brightness_at, sum_over_disk }
+import ../model/pulsation { Pulsation }
 import ../model/rotation { Rotation }
 import ../model/setup { Exposure, Setup }
 import ../model/spots { Spot, SpotActivity }
@@ -86,6 +88,22 @@ fn busy(seed: u64) -> Setup {
   }
 }
 
+fn flickering(seed: u64) -> Setup {
+  Setup {
+    ..busy(seed),
+    granulations: [
+      Granulation { amplitude: 0.005, timescale: 0.003 },
+      Granulation { amplitude: 0.015, timescale: 1.0 },
+    ],
+    pulsations: [
+      Pulsation { amplitude: 0.1, period: 0.017, peak_time: 0.3 },
+      Pulsation { amplitude: 0.4, period: 0.4, peak_time: -7.0 },
+    ],
+  }
+}
+
+fn is_flicker(share: Share) -> Bool { share.cause is :granulation(_) | :pulsation(_) }
+
 // An exposure's start and length, in hundredths of a day.
 type Start = Int where -300 <= it <= 300
 type Length = Int where 1 <= it <= 4
@@ -124,6 +142,24 @@ test "an exposure measures the same, to the bit, in any schedule" (
   expect among.samples[before.size] == alone.samples[0]
   expect among.truth.shares[before.size].map(share => describe(among, share))
     == alone.truth.shares[0].map(share => describe(alone, share))
+}
+
+test "the flicker is the same in any schedule and with any noise, and changes nothing else" (
+  seed: u64,
+  noise_seed: u64,
+  start: Start,
+  other: Start,
+) {
+  set_time_limit(120s)
+  system = System(flickering(seed))
+  schedule = schedule_of([(other, 1), (start, 1)])
+  among = system.observe(schedule).truth
+  alone = system.observe(schedule[1..], noise_seed).truth
+  expect alone.shares[0].count(is_flicker) == 4
+  expect alone.shares[0].filter(is_flicker) == among.shares[1].filter(is_flicker)
+
+  shares = among.shares.map(each => each.filter(share => not is_flicker(share)))
+  expect Truth { ..among, shares } == System(busy(seed)).observe(schedule).truth
 }
 
 // Generated exposures seldom land on an event's first or last moments, where it's easiest to lose.
@@ -286,6 +322,36 @@ test "samples are what a plain picture shows, with the truth's spots on it" {
 
   // The margin is for the picture's coarse points.
   expect seen.samples[0].flux.is_near((light + 0.3) / 1.3, 1e-4)
+}
+
+test "a flickering star's samples are what a plain picture shows, times its flicker" {
+  setup = Setup {
+    ..flickering(1),
+    flare_activity: FlareActivity {},
+    placed_flares: [],
+    neighbor: Neighbor { brightness: 0.3 },
+  }
+
+  start = each(-0.07, 0.0, 1.49)
+  seen = System(setup).observe([Exposure { time: Interval { start, end: start + 0.02 } }])
+
+  // The granulations are random, so they're read from a star that has nothing else.
+  bare = System(Setup { seed: 1, star: setup.star, granulations: setup.granulations })
+  var light = 0.0
+  for step in 0..100 {
+    part = Interval { start: start + 0.0002 * F64(step), end: start + 0.0002 * F64(step + 1) }
+    time = part.middle()
+    scale = bare.observe([Exposure { time: part }]).samples[0].flux + setup.pulsations.sum(
+      wave => wave.amplitude * (2.0 * pi * (time - wave.peak_time) / wave.period).cos()
+    )
+    light += scale / 100.0 * sum_over_disk(0.0, 0.0, 1.0, 10_000, (x, y) => {
+      if setup.planets.any(planet => is_in_front(planet, time, x, y)) { return 0.0 }
+      brightness_at(setup.star, seen.truth.spots, time, x, y)
+    })
+  }
+
+  // The margin is for the picture's coarse points.
+  expect seen.samples[0].flux.is_near((light + 0.3) / 1.3, 2e-4)
 }
 
 test "an exposure measures the average of its parts" (seed: u64, start: Start) {
