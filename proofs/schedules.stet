@@ -4,6 +4,7 @@ part of starspot
 
 import ../model/history { history_narrows }
 import ../model/order { has_the_events }
+import ../model/photometry { noise_changes_nothing_else, without_noise }
 
 // **One history.** In any time that two schedules both span, they list the same events, in the same
 // order.
@@ -59,6 +60,48 @@ pub proof fn an_exposure_measures_the_same(
       }
 
       same_total(a.truth.shares[i], b.truth.shares[j])
+    }
+  }
+}
+
+// **One history.** Whatever the schedule and the noise, an exposure gets the same share from each
+// granulation and pulsation, to the bit, as it does from each event.
+pub proof fn only_the_noise_differs(
+  system: System,
+  one: [Exposure],
+  i: Size,
+  one_seed: u64,
+  other: [Exposure],
+  j: Size,
+  other_seed: u64,
+) {
+  require i < one.size, j < other.size, identical(one[i].time, other[j].time)
+
+  claim if system.observe(one, one_seed) returns a {
+    if system.observe(other, other_seed) returns b {
+      identical(without_noise(a.truth.effects_on(i)), without_noise(b.truth.effects_on(j)))
+    }
+  }
+
+  if system.observe(one, one_seed) returns a {
+    if system.observe(other, other_seed) returns b {
+      prove every events: History {
+        if are_effects(a.truth.effects_on(i), system.setup, events, one[i], one_seed)
+            and are_effects(b.truth.effects_on(j), system.setup, events, other[j], other_seed) {
+          identical(without_noise(a.truth.effects_on(i)), without_noise(b.truth.effects_on(j)))
+        }
+      } by {
+        noise_changes_nothing_else(
+          system.setup,
+          events,
+          one[i],
+          one_seed,
+          a.truth.effects_on(i),
+          other[j],
+          other_seed,
+          b.truth.effects_on(j),
+        )
+      }
     }
   }
 }

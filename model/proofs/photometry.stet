@@ -69,3 +69,24 @@ fn try_shares_among(
 ) -> List<Share>? {
   shares_among(setup, events, exposure, noise_seed)
 }
+
+// The effects that the system has, and the telescope doesn't.
+pub spec fn without_noise(effects: [(Event?, F64)]) -> List<(Event?, F64)> {
+  effects.filter(((event, _)) => event is not some(:noise))
+}
+
+pub proof fn noise_changes_nothing_else(
+  setup: Setup,
+  events: History,
+  one: Exposure,
+  one_seed: u64,
+  one_effects: [(Event?, F64)],
+  other: Exposure,
+  other_seed: u64,
+  other_effects: [(Event?, F64)],
+) {
+  require identical(one.time, other.time)
+  require are_effects(one_effects, setup, events, one, one_seed)
+  require are_effects(other_effects, setup, events, other, other_seed)
+  claim identical(without_noise(one_effects), without_noise(other_effects))
+}
