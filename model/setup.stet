@@ -29,6 +29,10 @@ pub data Setup {
   pulsations: List<Pulsation> = [],
 }
 
+pub spec fn Setup.differs_only_in_flicker(self, other: Setup) -> Bool {
+  identical(self, Setup { ..other, granulations: @granulations, pulsations: @pulsations })
+}
+
 // One opening of the shutter.
 pub data Exposure {
   time: Interval,

@@ -2,7 +2,7 @@
 
 part of starspot
 
-import ../model/history { history_narrows }
+import ../model/history { history_ignores_flicker, history_narrows }
 import ../model/order { has_the_events }
 import ../model/photometry { noise_changes_nothing_else, without_noise }
 
@@ -104,6 +104,26 @@ pub proof fn only_the_noise_differs(
       }
     }
   }
+}
+
+// **Only flicker.** Systems that differ only in their flicker list the same events.
+pub proof fn flicker_changes_no_event(
+  one: System,
+  other: System,
+  schedule: [Exposure],
+  noise_seed: u64,
+) {
+  require one.setup.differs_only_in_flicker(other.setup)
+
+  claim if one.observe(schedule, noise_seed) returns a {
+    if other.observe(schedule, noise_seed) returns b {
+      identical(a.truth.spots, b.truth.spots)
+        and identical(a.truth.flares, b.truth.flares)
+        and identical(a.truth.crossings, b.truth.crossings)
+    }
+  }
+
+  history_ignores_flicker(one.setup, other.setup)
 }
 
 proof fn same_total(a: [Share], b: [Share]) {

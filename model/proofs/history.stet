@@ -49,3 +49,10 @@ pub proof fn history_narrows(setup: Setup, short: Interval, long: Interval) {
     shorter_span_agrees(all_crossings(setup), time_of, short, long)
   }
 }
+
+pub proof fn history_ignores_flicker(one: Setup, other: Setup) {
+  require one.differs_only_in_flicker(other)
+  claim identical(all_spots(one), all_spots(other))
+  claim identical(all_flares(one), all_flares(other))
+  claim identical(all_crossings(one), all_crossings(other))
+}
