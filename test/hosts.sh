@@ -11,4 +11,5 @@ done
 dist/tests
 dist/demo | diff test/demo.expected -
 test "$(dist/demo --csv | wc -l)" -eq 1273
+test "$(dist/demo --csv | sed -n 1p)" = time,flux,planet,neighbor,spots,flare,noise,granulation,pulsation
 dist/survey 1460 48  # Four years of half-hour exposures.

@@ -1,5 +1,6 @@
-// Observes a spotted, flaring star for four weeks, runs a naive search for dips on the samples, and
-// then asks the truth what each dip really was. With --csv, it prints the light curve instead.
+// Observes a spotted, flaring, flickering star for four weeks, runs a naive search for dips on the
+// samples, and then asks the truth what each dip really was. With --csv, it prints the light curve
+// instead.
 #include <stdio.h>
 #include <string.h>
 
@@ -10,6 +11,17 @@ enum { DAYS = 28, PER_DAY = 48 };
 static starspot_Planet planets[] = {
     {.radius = 0.09, .orbit = {.period = 5.3, .transit_time = 2.1, .semi_major_axis = 13, .inclination = 88.5}},
     {.radius = 0.06, .orbit = {.period = 11.1, .transit_time = 7.43, .semi_major_axis = 21.3, .inclination = 89.3}},
+};
+
+static starspot_Granulation granulations[] = {
+    {.amplitude = 2e-4, .timescale = 0.005},
+    {.amplitude = 4.5e-4, .timescale = 0.08},
+};
+
+// They beat against each other, so their dips come and go.
+static starspot_Pulsation pulsations[] = {
+    {.amplitude = 5e-4, .period = 0.31, .peak_time = 0},
+    {.amplitude = 2e-4, .period = 0.33, .peak_time = 0.1},
 };
 
 static const starspot_Setup setup = {
@@ -28,6 +40,8 @@ static const starspot_Setup setup = {
                                          .body = {.radius = 0.5,
                                                   .orbit = {.period = 8.2, .transit_time = 4,
                                                             .semi_major_axis = 18, .inclination = 89}}}}},
+    .granulations = {.data = granulations, .size = 2},
+    .pulsations = {.data = pulsations, .size = 2},
 };
 
 // Half-hour exposures, with a gap while the telescope sends its data home.
@@ -66,14 +80,17 @@ static size_t next_dip(starspot_SampleList samples, size_t *at) {
 
 // ---- Marking the search, by the truth ----
 
-enum { PLANET, NEIGHBOR, SPOTS, FLARE, NOISE, KINDS };
-static const char *const kind_names[KINDS] = {"planet", "neighbor", "spots", "flare", "noise"};
+enum { PLANET, NEIGHBOR, SPOTS, FLARE, NOISE, GRANULATION, PULSATION, KINDS };
+static const char *const kind_names[KINDS] = {
+    "planet", "neighbor", "spots", "flare", "noise", "granulation", "pulsation"};
 
 static int kind_of(const starspot_Truth *truth, starspot_Cause cause) {
   switch (cause.kind) {
     case starspot_Cause_spot: return SPOTS;
     case starspot_Cause_flare: return FLARE;
     case starspot_Cause_noise: return NOISE;
+    case starspot_Cause_granulation: return GRANULATION;
+    case starspot_Cause_pulsation: return PULSATION;
   }
   starspot_CrossingKind kind = truth->crossings.data[cause.crossing].kind;
   return kind.kind == starspot_CrossingKind_transit ? PLANET : NEIGHBOR;
