@@ -15,6 +15,9 @@ static starspot_Planet planets[] = {
     {.radius = 0.01, .orbit = {.period = 41, .transit_time = launch + 8, .semi_major_axis = 46, .inclination = 89.7, .eccentricity = 0.3}},
 };
 
+static starspot_Granulation granulation = {.amplitude = 8e-5, .timescale = 0.003};
+static starspot_Pulsation pulsation = {.amplitude = 1e-3, .period = 0.07, .peak_time = launch};
+
 static const starspot_Setup setup = {
     .seed = 1,
     .star = {.limb = {.linear = 0.4, .quadratic = 0.26},
@@ -24,6 +27,8 @@ static const starspot_Setup setup = {
     .flare_activity = {.per_day = 2, .amplitude = {0.001, 0.1}, .width = 0.005},
     .planets = {.data = planets, .size = 2},
     .neighbor = {.brightness = 0.1},
+    .granulations = {.data = &granulation, .size = 1},
+    .pulsations = {.data = &pulsation, .size = 1},
 };
 
 typedef struct {

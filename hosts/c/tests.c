@@ -100,6 +100,37 @@ static void test_refusals(void) {
   starspot_drop_System(&system);
 }
 
+static starspot_Granulation granulations[] = {
+    {.amplitude = 8e-5, .timescale = 0.003}, {.amplitude = 2e-5, .timescale = 1}};
+static starspot_Pulsation pulsations[] = {
+    {.amplitude = 0.01, .period = 0.1, .peak_time = 0}, {.amplitude = 1e-3, .period = 1.3, .peak_time = 2},
+    {.amplitude = 4e-6, .period = 0.0035, .peak_time = 0}, {.amplitude = 3e-6, .period = 0.0033, .peak_time = 1},
+    {.amplitude = 1e-6, .period = 1e-4, .peak_time = 0}};
+
+static starspot_Setup with_flicker(starspot_Setup setup) {
+  setup.granulations = (starspot_GranulationList){granulations, COUNT(granulations), 0};
+  setup.pulsations = (starspot_PulsationList){pulsations, COUNT(pulsations), 0};
+  return setup;
+}
+
+static void test_the_flicker_and_its_truth(void) {
+  // A pipeline may have saved these numbers.
+  EXPECT(starspot_Cause_spot == 0 && starspot_Cause_flare == 1);
+  EXPECT(starspot_Cause_crossing == 2 && starspot_Cause_noise == 3);
+  EXPECT(starspot_Cause_granulation == 4 && starspot_Cause_pulsation == 5);
+
+  starspot_System system = make(with_flicker(with_planets(NULL, 0)));
+  starspot_Observation seen = observe(&system, &(starspot_Exposure){.time = {-0.025, 0.025}}, 1);
+  starspot_drop_System(&system);
+
+  starspot_ShareList shares = seen.truth.shares.data[0];
+  EXPECT(shares.size == 7);
+  EXPECT(shares.data[1].cause.kind == starspot_Cause_granulation && shares.data[1].cause.granulation == 1);
+  EXPECT(shares.data[2].cause.kind == starspot_Cause_pulsation && shares.data[2].cause.pulsation == 0);
+  EXPECT(fabs(shares.data[2].change - 0.006366) < 1e-6);
+  starspot_drop_Observation(&seen);
+}
+
 enum { DAYS = 60 };
 
 // Returns the processor time that it takes to observe all the days, in this many exposures.
@@ -157,12 +188,49 @@ static void test_long_exposures_of_every_kind_of_event(void) {
 
   busy.spot_activity = brief_spots;
   expect_a_long_exposure_to_cost_what_its_days_do(busy);
+  expect_a_long_exposure_to_cost_what_its_days_do(with_flicker(busy));
+}
+
+// Returns the least processor time of three tries at eight days, which have two transits.
+static double seconds_at_cadence(starspot_Setup setup, size_t per_day) {
+  size_t count = 8 * per_day;
+  starspot_Exposure *schedule = calloc(count, sizeof *schedule);
+  EXPECT(schedule);
+  for (size_t at = 0; at < count; at++) {
+    schedule[at].time = (starspot_Interval){(double)at / per_day, (double)(at + 1) / per_day};
+  }
+
+  starspot_System system = make(setup);
+  double least = INFINITY;
+  for (int attempt = 0; attempt < 3; attempt++) {
+    clock_t began = clock();
+    starspot_Observation seen = observe(&system, schedule, count);
+    least = fmin(least, (double)(clock() - began) / CLOCKS_PER_SEC);
+    starspot_drop_Observation(&seen);
+  }
+
+  starspot_drop_System(&system);
+  free(schedule);
+  return least;
+}
+
+static void test_flicker_at_most_triples_the_time(size_t per_day) {
+  starspot_Planet planet = jupiter;
+  starspot_Setup setup = with_planets(&planet, 1);
+  setup.spot_activity = (starspot_SpotActivity){.count = 10, .lifetime = 30, .radius = {2, 8}, .latitude = {5, 35}};
+
+  double ratio = seconds_at_cadence(with_flicker(setup), per_day) / seconds_at_cadence(setup, per_day);
+  printf("At %zu exposures a day, flicker took %.1f times as long.\n", per_day, ratio);
+  EXPECT(ratio < 3);
 }
 
 int main(void) {
   test_a_transit_and_its_truth();
   test_refusals();
+  test_the_flicker_and_its_truth();
   test_long_exposures_of_every_kind_of_event();
   test_a_long_exposure_of_brief_spots();
+  test_flicker_at_most_triples_the_time(720);
+  test_flicker_at_most_triples_the_time(48);
   puts("The C tests passed.");
 }
