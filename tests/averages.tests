@@ -244,7 +244,9 @@ test "the flicker arrives through the area that's uncovered, whatever the body's
   bare = with_flicker(edit rng, Setup { star }, time)
   shares = System(Setup { ..bare, planets: [body] }).observe([Exposure { time }]).truth.shares[0]
 
-  pieces = in_pieces(time, 4000)
+  // A piece has to be long enough to be accepted.
+  count = (time.length() / 2e-9).to_int_clamped(1, 4000)
+  pieces = in_pieces(time, count)
   unhidden = System(bare).observe(pieces).truth.shares
   uncovered = pieces.map(piece => {
     place = place_on(body.orbit, piece.time.middle())
@@ -252,7 +254,8 @@ test "the flicker arrives through the area that's uncovered, whatever the body's
   })
 
   for cause in [Cause.granulation(0), Cause.pulsation(0)] {
-    mean = List.filled_by(4000, at => change_by(unhidden[at], cause) * uncovered[at]).sum() / 4000.0
+    mean =
+      List.filled_by(count, at => change_by(unhidden[at], cause) * uncovered[at]).sum() / F64(count)
     expect change_by(shares, cause).is_near(mean, flicker_margin)
   }
 }
