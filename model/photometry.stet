@@ -223,6 +223,11 @@ fn each_smooth_part(star: Star, spots: [Spot], time: Interval, visit: fn(Interva
 
 // `follow` gets ramps of the light that the spots leave, which cover all of the time.
 fn spot_losses(star: Star, spots: [Spot], time: Interval, follow: fn(Ramp)) -> List<F64> {
+  if spots.is_empty() {
+    follow(Ramp { over: time, mean: 1.0, rise: 0.0 })
+    return []
+  }
+
   var losses = List.filled(spots.size, 0.0)
   each_smooth_part(star, spots, time, (part, step, positions) => {
     alive = positions.map(at => spots[at])
