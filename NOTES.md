@@ -32,7 +32,7 @@ None.
 - Granulations and pulsations, together the flicker, each scale the light of the main star's whole surface, spots included, and their effects add. One's share is the mean, over the exposure, of its value times the surface light that spots and planets leave at that instant, diluted by the neighbor. So a star that's wholly covered doesn't flicker. They don't scale flares, the neighbor, its companion or the noise.
 - A share of the flicker names its kind and its position in the setup. The older kinds of cause keep their numbers.
 - Noise is Gaussian, and depends on the two seeds and the exposure's start and end. Two exposures with the same times get the same draw. Noise can take a flux below zero.
-- A share that comes to exactly 0 is left out, even if it's an observed crossing's. No other is, so that the faintest true cause is kept. So the arithmetic can leave a share, of 3e-10 at most in trials, to a planet that's wholly behind another or over a black spot. Go by a share's size, and not by whether it's there.
+- A share that comes to exactly 0 is left out, even if it's an observed crossing's. No other is, so that the faintest true cause is kept. So the arithmetic can leave a share, of 3e-10 at most in trials, to a planet that's wholly behind another or over a black spot. It can also leave the flicker a share, within its thousandth of the amplitude, when the star is all dark and no one planet covers it. Go by a share's size, and not by whether it's there.
 - A planet under 0.001 of its star's radius is refused, and so is limb darkening with a negative linear term.
 - No amplitude may be negative. The granulations' may add up to 0.02 and the pulsations' to 0.5, and a refusal names the entry that takes the sum over. Decimals that add up to just the limit are accepted, even if rounding takes their sum past it. A timescale, or a pulsation's period, is from 0.0001 to 10,000 days.
 - Ranges that come from the arithmetic and not from physics: times are within 10 million days of zero, an exposure lasts at least 1e-9 days, eccentricity is at most 0.99, and the equator may lap the poles at most 1,000 times in a spot's life.

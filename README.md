@@ -1,5 +1,5 @@
 # starspot
-A library for C that makes fake stars for testing a planet search. It grows and shears spots, triggers flares, moves planets across the dimmer-edged disk and mixes in a neighboring star. It returns a brightness sample for each exposure, and apart from those, the truth about what caused every dip.
+A library for C that makes fake stars for testing a planet search. It grows and shears spots, triggers flares, lets the surface flicker, moves planets across the dimmer-edged disk and mixes in a neighboring star. It returns a brightness sample for each exposure, and apart from those, the truth about what caused every dip.
 
 ## Build it, and try the demo
 
@@ -11,10 +11,12 @@ The demo runs a naive search on four weeks of a busy star, and asks the truth wh
 
 ```text
    day   depth  true cause
-  2.09   0.91%  planet
-  3.99   0.61%  neighbor
-  7.41   1.36%  planet
- 10.55   0.42%  flare
+  2.07   0.87%  planet
+  2.99   0.20%  flare
+  3.99   0.60%  neighbor
+  5.16   0.22%  granulation
+   ...
+ 19.70   0.21%  pulsation
 ```
 
 ## Call it
@@ -51,10 +53,10 @@ int main(void) {
   starspot_drop_System(&system.ok);
 }
 ```
-out/starspot.h describes every field. Times are in days, angles in degrees, and lengths in radii of the star. Spots, flares, planets and the neighbor are off if you leave them zero. **Set both inclinations,** since zero means pole-on for the star and face-on for an orbit.
+out/starspot.h describes every field. Times are in days, angles in degrees, and lengths in radii of the star. Spots, flares, planets, granulations, pulsations and the neighbor are off if you leave them zero. **Set both inclinations,** since zero means pole-on for the star and face-on for an orbit.
 
 - **Samples** are averages over their exposures. The flux is 1 for the unspotted star plus its neighbor.
-- **The truth** lists the spots, flares and crossings from the first exposure to the last, gaps included. For each sample it has a *share* for each event that changed it, and one for the noise. The flux is 1 plus its shares.
+- **The truth** lists the spots, flares and crossings from the first exposure to the last, gaps included. For each sample it has a *share* for each event that changed it, one for each granulation and pulsation, by its position in the setup, and one for the noise. The flux is 1 plus its shares.
 - **Bad input** comes back as a `Problem`, such as `planets[1].orbit.eccentricity` `must be from 0 to 0.99, but is 1.5`. Free it with `starspot_drop_Problem`. The ranges are in model/checks.stet.
 - **Threads** may share a system. A schedule can be cut into pieces, and gives the same samples to the bit.
 
@@ -65,10 +67,21 @@ out/starspot.h describes every field. Times are in days, angles in degrees, and 
 | A transit that's filled in, or a false dip beside a flare | `placed_flares`, or `flare_activity` |
 | A planet that looks too small | `neighbor.brightness` |
 | A planet that isn't there | `neighbor.companion`, an eclipsing binary |
+| A false dip in a quiet star, or an Earth that's lost in the scatter | `granulations`. Each has an `amplitude`, its standard deviation at an instant, and a `timescale` over which it stays alike |
+| A dip that repeats like a short orbit's | `pulsations`. Each is a cosine, with an `amplitude`, a `period` and a `peak_time` |
 | A wrong period | Gaps in the schedule. `is_observed` says which crossings were missed |
 
+Granulations and pulsations, together the *flicker*, scale the light that spots and planets leave, so they fade in an eclipse. These bring a Sun-like star to about 12 parts per million over 6.5 hours. Nearly all of that is the granulation's, since five-minute waves average out.
+
+```c
+starspot_Granulation granulation = {.amplitude = 8e-5, .timescale = 0.003};
+starspot_Pulsation pulsation = {.amplitude = 4e-6, .period = 0.0035, .peak_time = 0};
+setup.granulations = (starspot_GranulationList){.data = &granulation, .size = 1};
+setup.pulsations = (starspot_PulsationList){.data = &pulsation, .size = 1};
+```
+
 ## Time and memory
-On one core, a star with ten spots and a hot Jupiter takes about 0.5 s for a month of two-minute exposures, and 12 s for four years of half-hour ones. A million exposures take 30 s and 300 MB. Overlapping spots cost the most, and a thousand at once take 0.2 s an exposure.
+On one core, a star with ten spots and a hot Jupiter takes about 0.5 s for a month of two-minute exposures, and 12 s for four years of half-hour ones. A million exposures take 30 s and 300 MB. Overlapping spots cost the most, and a thousand at once take 0.2 s an exposure. Two granulations and five pulsations add about 10% to that star's time, and 170 bytes to each exposure. They double the time of a star with one spot.
 
 The truth grows with the time that the schedule spans, so don't mix Julian dates with days from zero. Running out of memory aborts the process, unless you call inside `starspot_TRY` with a heap limit (see out/starspot_rt.h).
 
@@ -76,9 +89,10 @@ The truth grows with the time that the schedule spans, so don't mix Julian dates
 These hold for every call that returns. That no call panics is only tested.
 
 - **A schedule never changes the history.** The setup alone fixes one list of all the spots, flares and crossings that there ever are. The truth has exactly those that overlap the time that the schedule spans, in order of their starts. So two schedules list the same events wherever they both reach. That the random events have the right rates, sizes and places is only tested.
-- **An exposure gets the same sample in any schedule,** to the bit, and the same share from each event, given the same noise seed. That the sample is the right one is only tested.
+- **An exposure gets the same sample in any schedule,** to the bit, and the same share from each event, given the same noise seed. Every share but the noise's, the flicker's included, is also the same with any other noise. That the sample is the right one is only tested.
+- **The flicker changes no spot, flare or crossing** in the truth. That it changes no other share is only tested.
 - **A crossing is marked as observed exactly when an exposure overlaps it,** and none that an exposure overlaps is left out of the truth. That goes for one crossing in each orbit of each planet, and for the neighbor's eclipses. Whether an orbit crosses its star at all, and when its contacts are, are only tested.
-- **Every exposure gets a sample, whose flux is exactly 1 plus the sum of its shares.** Each share names the noise, or an event in the truth that overlaps the exposure. The size of each share, and that it goes to the right one of those events, are only tested.
+- **Every exposure gets a sample, whose flux is exactly 1 plus the sum of its shares.** Each share names the noise, the flicker, or an event in the truth that overlaps the exposure. The size of each share, and that it goes to the right event, granulation or pulsation, are only tested.
 - **A planet whose position is behind the star has no silhouette,** hides no light at that instant and shields nothing from another planet. Working out the position is only tested, and so is that such a planet hides no flare.
 - **A patch is darkened once.** This is proved in two parts, and what joins them is only tested: choosing which planets are under way and which bodies are close enough to matter, finding the arcs, and adding up the rings.
   - At any instant, each planet is measured against just the nearer ones, with ties going to the first. So where planets hide a point of the sky, exactly one of them has no nearer one there.
@@ -92,8 +106,9 @@ The prover can't follow a logarithm, a cube root or a sine. So the proofs about 
 
 ## What's only tested
 - The brightness itself, against closed forms and against a plain picture of the system that shares none of the geometry. The picture checks each cause's share, and a scan of it checks the crossings' times. The integrals are numerical. Tests hold these to 1 part per million: a transit or an eclipse of an unspotted star by a body of any size, a flare that goes behind a planet or the star's edge, and some long exposures. They hold crowds of large spots to 10.
-- That one long exposure takes about as much work as the same time in pieces.
-- The statistics of the random spots, flares and noise, and that flares erupt from spots.
+- That a share of the flicker is its value times the light that's left at each instant, and is the mean of its pieces' shares to a thousandth of the amplitude.
+- That one long exposure takes about as much work as the same time in pieces, and that two granulations and five pulsations at most triple the time of a spotted star with a hot Jupiter.
+- The statistics of the random spots, flares, granulations and noise, and that flares erupt from spots.
 - That four C threads can share a system.
 - That systems at the ends of the ranges don't panic.
 

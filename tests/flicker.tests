@@ -231,3 +231,13 @@ test "a granulation changes nothing else in the truth" {
     == (without.spots, without.flares, without.crossings)
   expect with_it.shares[0].filter(share => share.cause != :granulation(0)) == without.shares[0]
 }
+
+test "the README's Sun-like star scatters by 12 parts per million over 6.5 hours" {
+  setup = Setup {
+    star: even,
+    granulations: [Granulation { amplitude: 8e-5, timescale: 0.003 }],
+    pulsations: [Pulsation { amplitude: 4e-6, period: 0.0035, peak_time: 0.0 }],
+  }
+
+  expect covariance(back_to_back(setup, 6.5 / 24.0, 20_000), 0).sqrt().is_near(12.0, 0.5)
+}
