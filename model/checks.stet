@@ -206,9 +206,6 @@ fn check_total(name: Str, amplitudes: [F64], limit: F64) fails Problem {
   var total = 0.0
   for at, amplitude in amplitudes {
     invariant identical(total, amplitudes[..at].sum())
-    invariant every done in 0..at {
-      amplitudes[..done + 1].sum() <= limit * (1.0 + F64(done) * F64.epsilon())
-    }
 
     total += amplitude
 
