@@ -1,7 +1,7 @@
 # Notes
 
 ## Open questions about the spec
-None.
+- **Should photon noise follow the flicker?** Its ticket sizes it by the flux that the exposure would have without any noise, which includes the flicker. But then turning the flicker on would change the noise's share, which rule 9 forbids, and the ticket doesn't name that rule. So the rule is kept, and the flicker is left out of that light. It only matters where there are both. The photon part of the standard deviation then differs from the ticket's by about half of the flicker: 0.004% for a Sun-like star, but at the peak and the trough of the largest pulsation it's 18% smaller and 41% larger. To follow the flicker, rule 9 would have to except the noise's share.
 
 ## Rules that must always hold
 1. A patch hidden by two planets is darkened only once. So is one that lies in two spots, or in a spot behind a planet.
@@ -13,6 +13,7 @@ None.
 7. However an exposure is cut into pieces, its share from a granulation or a pulsation is the mean of theirs, weighted by length, to a thousandth of the amplitude.
 8. The flicker is part of the star's history. An exposure gets the same share of it, to the bit, in any schedule and with any noise seed.
 9. Turning the flicker on changes no spot, flare or crossing, and no other share.
+10. Photon noise changes no share but the noise's, and no spot, flare or crossing.
 
 ## Other rules that a user would notice
 - The library sets no threshold for a dip, since detection belongs to the pipeline. It splits every sample's departure from 1 among its causes, and so explains whatever the search calls a dip.
@@ -32,6 +33,7 @@ None.
 - Granulations and pulsations, together the flicker, each scale the light of the main star's whole surface, spots included, and their effects add. One's share is the mean, over the exposure, of its value times the surface light that spots and planets leave at that instant, diluted by the neighbor. So a star that's wholly covered doesn't flicker. They don't scale flares, the neighbor, its companion or the noise.
 - A share of the flicker names its kind and its position in the setup. The older kinds of cause keep their numbers.
 - Noise is Gaussian, and depends on the two seeds and the exposure's start and end. Two exposures with the same times get the same draw. Noise can take a flux below zero.
+- The noise's standard deviation is sqrt(noise² + photon_noise² × light), and all of it is one share. The light is the flux that the exposure would have without noise or flicker, the neighbor's light included. If the arithmetic leaves a dark star's light below zero, it counts as zero. Both noises are from 0 to 1,000, and they only size the draw.
 - A share that comes to exactly 0 is left out, even if it's an observed crossing's. No other is, so that the faintest true cause is kept. So the arithmetic can leave a share, of 3e-10 at most in trials, to a planet that's wholly behind another or over a black spot. It can also leave the flicker a share, within its thousandth of the amplitude, when the star is all dark and no one planet covers it. Go by a share's size, and not by whether it's there.
 - A planet under 0.001 of its star's radius is refused, and so is limb darkening with a negative linear term.
 - No amplitude may be negative. The granulations' may add up to 0.02 and the pulsations' to 0.5, and a refusal names the entry that takes the sum over. Decimals that add up to just the limit are accepted, even if rounding takes their sum past it. A timescale, or a pulsation's period, is from 0.0001 to 10,000 days.
