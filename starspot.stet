@@ -148,6 +148,7 @@ export fn System.observe(self, schedule: [Exposure], noise_seed: u64 = 0) -> Obs
       and -1e7 <= exposure.time.end <= 1e7
       and exposure.time.end - exposure.time.start >= 1e-9
       and 0.0 <= exposure.noise <= 1e3
+      and 0.0 <= exposure.photon_noise <= 1e3
   }
 
   check_schedule(schedule)

@@ -243,6 +243,15 @@ test "noise differs from star to star, and a neighbor doesn't dilute it" {
   expect System(Setup { ..plain, neighbor: binary }).observe(schedule).samples[0].flux == flux
 }
 
+test "an impossible photon noise is refused by name" {
+  bad = Exposure { ..around(2.0), photon_noise: each(-0.001, 1001.0, F64.nan(), F64.infinity()) }
+  expect refusal(plain, [Exposure { ..around(1.0), photon_noise: 1000.0 }]) == "nothing"
+  expect System(plain).observe([around(1.0), bad]) fails Problem {
+    field: "schedule[1].photon_noise",
+    reason: "must be from 0 to 1000, but is {bad.photon_noise}",
+  }
+}
+
 test "an empty schedule sees nothing" {
   seen = System(plain).observe([])
   expect seen.samples.is_empty() and seen.truth.crossings.is_empty()

@@ -239,6 +239,7 @@ pub fn check_setup(setup: Setup) fails Problem {
 fn check_exposure(exposure: Exposure) fails Problem {
   check_part("time", () => check_interval(exposure.time))
   check_range("noise", exposure.noise, 0.0, 1e3)
+  check_range("photon_noise", exposure.photon_noise, 0.0, 1e3)
 }
 
 pub fn check_schedule(schedule: [Exposure]) fails Problem {

@@ -3,7 +3,7 @@ import ./interval { Interval }
 fn series(star_seed: u64, noise_seed: u64) -> List<F64> {
   List.filled_by(10_000, at => {
     time = Interval { start: F64(at), end: F64(at + 1) }
-    noise_of(Exposure { time, noise: 2.0 }, star_seed, noise_seed)
+    noise_of(Exposure { time, noise: 2.0 }, 1.0, star_seed, noise_seed)
   })
 }
 
@@ -29,7 +29,7 @@ test "noise is Gaussian" {
 }
 
 fn noise_from(start: F64, end: F64) -> F64 {
-  noise_of(Exposure { time: Interval { start, end }, noise: 1.0 }, 0, 0)
+  noise_of(Exposure { time: Interval { start, end }, noise: 1.0 }, 1.0, 0, 0)
 }
 
 test "exposures get the same draw just when both of their times are the same" {

@@ -155,9 +155,18 @@ fn shares_among(setup: Setup, events: History, exposure: Exposure, noise_seed: u
   collected = exposure.time.length() * setup.neighbor.blended_light()
   var shares = totals_of(setup, events, exposure.time)
     .map(((cause, total)) => Share { cause, change: total / collected })
-  shares.push(Share { cause: :noise, change: noise_of(exposure, setup.seed, noise_seed) })
+  noise = noise_of(exposure, light_without_flicker(shares), setup.seed, noise_seed)
+  shares.push(Share { cause: :noise, change: noise })
   shares.filter(share => share.change != 0.0)
 }
+
+// Returns the light that sizes the photon noise. The flicker is left out because turning it on may
+// change no other share, and that includes the noise's. See rule 9 in NOTES.md.
+fn light_without_flicker(shares: [Share]) -> F64 {
+  1.0 + shares.sum(share => if share.cause.is_flicker() { 0.0 } else { share.change })
+}
+
+fn Cause.is_flicker(self) -> Bool { self is :granulation(_) | :pulsation(_) }
 
 // Returns the light that each event adds. Here and below, that's a total over the time, in days of
 // the main star's full light.

@@ -36,6 +36,9 @@ pub spec fn Setup.differs_only_in_flicker(self, other: Setup) -> Bool {
 // One opening of the shutter.
 pub data Exposure {
   time: Interval,
-  // The standard deviation of the noise in its flux.
+  // The standard deviation of the noise in its flux that doesn't depend on the light.
   noise: F64 = 0.0,
+  // The standard deviation that counting photons gives to a flux of 1. If that flux is N photons,
+  // it's 1 / sqrt(N).
+  photon_noise: F64 = 0.0,
 }
