@@ -38,3 +38,20 @@ test "exposures get the same draw just when both of their times are the same" {
   expect noise_from(0.0, 1.0) != noise_from(0.0, 2.0)
   expect noise_from(0.0, 2.0) != noise_from(1.0, 2.0)
 }
+
+const moment = Exposure { time: Interval { start: 0.0, end: 1.0 } }
+
+test "without photon noise, the noise is just its size times the draw, whatever the light" {
+  (noise, light) = (each(0.0, 5e-324, 1e-200, 0.1, 1e3), each(-1e-9, 0.0, 0.3, 1e3))
+  expect noise_of(Exposure { ..moment, noise }, light, 0, 0) == noise * noise_from(0.0, 1.0)
+}
+
+test "light that rounding has left below zero gives no photon noise" {
+  exposure = Exposure { ..moment, noise: each(0.0, 0.1), photon_noise: 1e3 }
+  expect deviation_of(exposure, each(-1e-5, -1e-16, -0.0, 0.0)) == exposure.noise
+}
+
+test "noises whose squares are too small for a double still combine" {
+  exposure = Exposure { ..moment, noise: 3e-200, photon_noise: 2e-200 }
+  expect (deviation_of(exposure, 4.0) * 1e200).is_near(5.0, 1e-12)
+}

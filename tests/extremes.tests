@@ -120,6 +120,36 @@ test "no accepted system panics, or loses more light than it has" (seed: u64) {
   expect -1e-5 <= left <= 1.0
 }
 
+test "the photon noise of any accepted system is a number, of the size that its light gives" (
+  seed: u64,
+) {
+  set_time_limit(120s)
+  var rng = random.new(seed)
+  date = pick(edit rng, [0.0, 2_457_000.0, -9_999_999.0])
+  setup = odd_setup(edit rng, date)
+
+  // Without the flare and the neighbor, the star is often all dark.
+  system = System(
+    if rng.below(2) == 0 {
+      setup
+    } else {
+      Setup { ..setup, placed_flares: [], neighbor: Neighbor {} }
+    }
+  )
+  time = Interval { start: date, end: date + pick(edit rng, [4e-9, 2e-5]) }
+  seen = system.observe([
+    Exposure { time },
+    Exposure { time, noise: 1.0 },
+    Exposure { time, photon_noise: 1e3 },
+  ])
+
+  noises = seen.truth.shares.map(
+    own => own.filter(share => share.cause == :noise).sum(share => share.change)
+  )
+  expect seen.samples[2].flux.is_finite()
+  expect (noises[2] / noises[1]).is_near(1e3 * max(seen.samples[0].flux, 0.0).sqrt(), 1e-9)
+}
+
 fn with_odd_flicker(edit rng: Rng, setup: Setup) -> Setup {
   Setup {
     ..setup,

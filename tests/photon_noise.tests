@@ -90,6 +90,16 @@ const spotted = Setup {
   ],
 }
 
+test "a covered star's flux is a number, whichever side of zero the arithmetic leaves its light" {
+  system = System(Setup { ..spotted, planets: [planet(3.0)] })
+  times = List.filled_by(200, at => Interval { start: -0.025, end: F64(at) * 1e-4 })
+  lights = system.observe(times.map(time => Exposure { time })).samples
+  expect lights.any(sample => sample.flux < 0.0)
+
+  seen = system.observe(times.map(time => Exposure { time, photon_noise: 0.001 }))
+  expect seen.samples.all(sample => sample.flux.is_near(0.0, 1e-7))
+}
+
 const flaring = Setup {
   ..spotted,
   placed_flares: [

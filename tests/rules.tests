@@ -113,6 +113,7 @@ fn schedule_of(slots: [(Start, Length)]) -> List<Exposure> {
   slots.map(((start, length)) => Exposure {
     time: Interval { start: F64(start) / 100.0, end: F64(start + length) / 100.0 },
     noise: 1e-4,
+    photon_noise: 2e-4,
   })
 }
 
@@ -160,6 +161,26 @@ test "the flicker is the same in any schedule and with any noise, and changes no
 
   shares = among.shares.map(each => each.filter(share => not is_flicker(share)))
   expect Truth { ..among, shares } == System(busy(seed)).observe(schedule).truth
+}
+
+test "photon noise follows the flux that there is without noise, and changes nothing else" (
+  seed: u64,
+  noise_seed: u64,
+  start: Start,
+) {
+  set_time_limit(120s)
+  time = Interval { start: F64(start) / 100.0, end: F64(start + 1) / 100.0 }
+  system = System(busy(seed))
+  quiet = system.observe([Exposure { time }])
+  noisy = system.observe([Exposure { time, noise: 0.002, photon_noise: 0.003 }], noise_seed)
+
+  shares = noisy.truth.shares.map(each => each.filter(share => share.cause != :noise))
+  expect Truth { ..noisy.truth, shares } == quiet.truth
+
+  bare = System(Setup { seed, star: busy(seed).star })
+  draw = bare.observe([Exposure { time, noise: 1.0 }], noise_seed).samples[0].flux - 1.0
+  light = quiet.samples[0].flux
+  expect noisy.samples[0].flux.is_near(light + draw * (4e-6 + 9e-6 * light).sqrt(), 1e-14)
 }
 
 // Generated exposures seldom land on an event's first or last moments, where it's easiest to lose.
