@@ -59,6 +59,7 @@ int main(int argc, char **argv) {
   for (size_t at = 0; at < count; at++) {
     schedule[at].time = (starspot_Interval){launch + (double)at / per_day, launch + (double)(at + 1) / per_day};
     schedule[at].noise = 1e-4;
+    schedule[at].photon_noise = 2e-4;
   }
 
   starspot_SystemOrProblem system = starspot_System_new(&setup);

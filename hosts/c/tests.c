@@ -131,6 +131,32 @@ static void test_the_flicker_and_its_truth(void) {
   starspot_drop_Observation(&seen);
 }
 
+static void test_photon_noise(void) {
+  starspot_Planet giant = jupiter;
+  giant.radius = 0.5;
+  starspot_System system = make(with_planets(&giant, 1));
+
+  // They get the same draw, and the planet leaves 0.75 of the light.
+  starspot_Exposure schedule[] = {around(1), around(1)};
+  schedule[0].noise = 0.001;
+  schedule[1].photon_noise = 0.001;
+  starspot_Observation seen = observe(&system, schedule, COUNT(schedule));
+  starspot_ShareList steady = seen.truth.shares.data[0], counted = seen.truth.shares.data[1];
+  EXPECT(steady.size == 2 && counted.size == 2 && counted.data[1].cause.kind == starspot_Cause_noise);
+  EXPECT(counted.data[0].change == steady.data[0].change);
+  EXPECT(fabs(counted.data[1].change / steady.data[1].change - 0.8660) < 1e-4);
+  starspot_drop_Observation(&seen);
+
+  schedule[1].photon_noise = 1001;
+  starspot_ObservationOrProblem refused =
+      starspot_System_observe(&system, (starspot_ExposureSlice){schedule, COUNT(schedule)}, 0);
+  EXPECT(refused.kind == starspot_ObservationOrProblem_failed);
+  EXPECT(text_is(refused.failed.field, "schedule[1].photon_noise"));
+  EXPECT(text_is(refused.failed.reason, "must be from 0 to 1000, but is 1001"));
+  starspot_drop_Problem(&refused.failed);
+  starspot_drop_System(&system);
+}
+
 enum { DAYS = 60 };
 
 // Returns the processor time that it takes to observe all the days, in this many exposures.
@@ -228,6 +254,7 @@ int main(void) {
   test_a_transit_and_its_truth();
   test_refusals();
   test_the_flicker_and_its_truth();
+  test_photon_noise();
   test_long_exposures_of_every_kind_of_event();
   test_a_long_exposure_of_brief_spots();
   test_flicker_at_most_triples_the_time(720);
