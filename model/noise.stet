@@ -20,6 +20,9 @@ pub fn noise_of(exposure: Exposure, light: F64, star_seed: u64, noise_seed: u64)
 
 // Returns the standard deviation of an exposure's noise, when this much light arrives.
 fn deviation_of(exposure: Exposure, light: F64) -> F64 {
+  // Without photon noise, the light makes no difference, even to the last bit.
+  claim if exposure.photon_noise == 0.0 { identical(result, exposure.noise) }
+
   // The shares of a star that's all dark can add up to a little more than all of its light.
   if exposure.photon_noise == 0.0 or light <= 0.0 { return exposure.noise }
 

@@ -106,6 +106,34 @@ pub proof fn only_the_noise_differs(
   }
 }
 
+// **Only noise.** Schedules that differ only in their noises, photon noise included, list the same
+// events, and mark the same crossings as observed. The lemma above covers their shares.
+pub proof fn noise_changes_no_event(
+  system: System,
+  one: [Exposure],
+  one_seed: u64,
+  other: [Exposure],
+  other_seed: u64,
+) {
+  require one.size == other.size,
+    every at, exposure in one { identical(exposure.time, other[at].time) }
+
+  claim if system.observe(one, one_seed) returns a {
+    if system.observe(other, other_seed) returns b {
+      identical(a.truth.spots, b.truth.spots)
+        and identical(a.truth.flares, b.truth.flares)
+        and identical(a.truth.crossings, b.truth.crossings)
+    }
+  }
+
+  prove identical(
+    one.map(exposure => exposure.time.start),
+    other.map(exposure => exposure.time.start),
+  )
+  prove identical(one.map(exposure => exposure.time.end), other.map(exposure => exposure.time.end))
+  prove identical(span_of(one), span_of(other))
+}
+
 // **Only flicker.** Systems that differ only in their flicker list the same events.
 pub proof fn flicker_changes_no_event(
   one: System,
