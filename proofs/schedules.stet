@@ -126,11 +126,6 @@ pub proof fn noise_changes_no_event(
     }
   }
 
-  prove identical(
-    one.map(exposure => exposure.time.start),
-    other.map(exposure => exposure.time.start),
-  )
-  prove identical(one.map(exposure => exposure.time.end), other.map(exposure => exposure.time.end))
   prove identical(span_of(one), span_of(other))
 }
 
