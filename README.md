@@ -80,6 +80,15 @@ setup.granulations = (starspot_GranulationList){.data = &granulation, .size = 1}
 setup.pulsations = (starspot_PulsationList){.data = &pulsation, .size = 1};
 ```
 
+An exposure has two noises, and each is 0 if you leave it out. `noise` is a standard deviation that doesn't depend on the light. `photon_noise` is the one that counting photons gives to a flux of 1, so **a flux of 1 made of N photons has a photon noise of 1 / sqrt(N).**
+
+```c
+// A flux of 1 is a million photons.
+starspot_Exposure exposure = {.time = {0.99, 1.01}, .noise = 1e-4, .photon_noise = 1e-3};
+```
+
+Together they make one share, whose standard deviation is `sqrt(noise² + photon_noise² × light)`. So it grows in a flare and shrinks in an eclipse. The light is the flux that the exposure would have without noise or flicker, the neighbor's light included. The flicker is left out so that turning it on changes no other share (see the open question in NOTES.md).
+
 ## Time and memory
 On one core, a star with ten spots and a hot Jupiter takes about 0.5 s for a month of two-minute exposures, and 12 s for four years of half-hour ones. A million exposures take 30 s and 300 MB. Overlapping spots cost the most, and a thousand at once take 0.2 s an exposure. Two granulations and five pulsations add about 10% to that star's time, and 170 bytes to each exposure. They double the time of a star with one spot.
 
@@ -91,13 +100,14 @@ These hold for every call that returns. That no call panics is only tested.
 - **A schedule never changes the history.** The setup alone fixes one list of all the spots, flares and crossings that there ever are. The truth has exactly those that overlap the time that the schedule spans, in order of their starts. So two schedules list the same events wherever they both reach. That the random events have the right rates, sizes and places is only tested.
 - **An exposure gets the same sample in any schedule,** to the bit, and the same share from each event, given the same noise seed. Every share but the noise's, the flicker's included, is also the same with any other noise. That the sample is the right one is only tested.
 - **The flicker changes no spot, flare or crossing** in the truth. That it changes no other share is only tested.
+- **Photon noise changes no share but the noise's,** to the bit, and no spot, flare or crossing. Without it, the standard deviation that's worked out is exactly `noise`, whatever the light. Its size with photon noise, and the light that goes into that, are only tested.
 - **A crossing is marked as observed exactly when an exposure overlaps it,** and none that an exposure overlaps is left out of the truth. That goes for one crossing in each orbit of each planet, and for the neighbor's eclipses. Whether an orbit crosses its star at all, and when its contacts are, are only tested.
 - **Every exposure gets a sample, whose flux is exactly 1 plus the sum of its shares.** Each share names the noise, the flicker, or an event in the truth that overlaps the exposure. The size of each share, and that it goes to the right event, granulation or pulsation, are only tested.
 - **A planet whose position is behind the star has no silhouette,** hides no light at that instant and shields nothing from another planet. Working out the position is only tested, and so is that such a planet hides no flare.
 - **A patch is darkened once.** This is proved in two parts, and what joins them is only tested: choosing which planets are under way and which bodies are close enough to matter, finding the arcs, and adding up the rings.
   - At any instant, each planet is measured against just the nearer ones, with ties going to the first. So where planets hide a point of the sky, exactly one of them has no nearer one there.
   - Light is added up along rings. On each ring, a planet is charged once for each point of its arc that the nearer planets' arcs don't cover, and for no other point. The same goes for a spot and the earlier spots. That the oldest spot is the one charged, and that a spot behind a planet isn't counted twice, are only tested.
-- **A setup is accepted exactly when all of it is within the ranges** in model/possible.stet, and a schedule exactly when each exposure's times, length and noise are in range. No planet is accepted whose orbit is open, has no period or runs into the star, and no star that has no period or whose spots are brighter than it is. The field and the reason that a refusal gives are only tested.
+- **A setup is accepted exactly when all of it is within the ranges** in model/possible.stet, and a schedule exactly when each exposure's times, length, noise and photon noise are in range. No planet is accepted whose orbit is open, has no period or runs into the star, and no star that has no period or whose spots are brighter than it is. The field and the reason that a refusal gives are only tested.
 
 The main claims are in starspot.stet, proofs/schedules.stet and model/layers.stet. `stet prove --list-claims` lists them all.
 
@@ -107,6 +117,7 @@ The prover can't follow a logarithm, a cube root or a sine. So the proofs about 
 ## What's only tested
 - The brightness itself, against closed forms and against a plain picture of the system that shares none of the geometry. The picture checks each cause's share, and a scan of it checks the crossings' times. The integrals are numerical. Tests hold these to 1 part per million: a transit or an eclipse of an unspotted star by a body of any size, a flare that goes behind a planet or the star's edge, and some long exposures. They hold crowds of large spots to 10.
 - That a share of the flicker is its value times the light that's left at each instant, and is the mean of its pieces' shares to a thousandth of the amplitude.
+- That photon noise only sizes the draw, follows the light, and leaves the flux a number when the star is all dark.
 - That one long exposure takes about as much work as the same time in pieces, and that two granulations and five pulsations at most triple the time of a spotted star with a hot Jupiter.
 - The statistics of the random spots, flares, granulations and noise, and that flares erupt from spots.
 - That four C threads can share a system.
