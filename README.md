@@ -100,13 +100,15 @@ These hold for every call that returns. That no call panics is only tested.
 - **A schedule never changes the history.** The setup alone fixes one list of all the spots, flares and crossings that there ever are. The truth has exactly those that overlap the time that the schedule spans, in order of their starts. So two schedules list the same events wherever they both reach. That the random events have the right rates, sizes and places is only tested.
 - **An exposure gets the same sample in any schedule,** to the bit, and the same share from each event, given the same noise seed. Every share but the noise's, the flicker's included, is also the same with any other noise. That the sample is the right one is only tested.
 - **The flicker changes no spot, flare or crossing** in the truth. That it changes no other share is only tested.
-- **Photon noise changes no share but the noise's,** to the bit, and no spot, flare or crossing. Without it, the standard deviation that's worked out is exactly `noise`, whatever the light. Its size with photon noise, and the light that goes into that, are only tested.
-- **A crossing is marked as observed exactly when an exposure overlaps it,** and none that an exposure overlaps is left out of the truth. That goes for one crossing in each orbit of each planet, and for the neighbor's eclipses. Whether an orbit crosses its star at all, and when its contacts are, are only tested.
+- **Photon noise changes no share but the noise's,** to the bit, and no spot, flare or crossing. Without it, the formula for the standard deviation gives exactly `noise`. The size of the noise that a sample then gets, with photon noise or without, is only tested.
+- **A crossing is marked as observed exactly when an exposure overlaps it,** and none that an exposure overlaps is left out of the truth. That goes for the planets' transits and the neighbor's eclipses, in every orbit. Whether an orbit crosses its star at all, and when its contacts are, are only tested.
 - **Every exposure gets a sample, whose flux is exactly 1 plus the sum of its shares.** Each share names the noise, the flicker, or an event in the truth that overlaps the exposure. The size of each share, and that it goes to the right event, granulation or pulsation, are only tested.
 - **A planet whose position is behind the star has no silhouette,** hides no light at that instant and shields nothing from another planet. Working out the position is only tested, and so is that such a planet hides no flare.
-- **A patch is darkened once.** This is proved in two parts, and what joins them is only tested: choosing which planets are under way and which bodies are close enough to matter, finding the arcs, and adding up the rings.
-  - At any instant, each planet is measured against just the nearer ones, with ties going to the first. So where planets hide a point of the sky, exactly one of them has no nearer one there.
-  - Light is added up along rings. On each ring, a planet is charged once for each point of its arc that the nearer planets' arcs don't cover, and for no other point. The same goes for a spot and the earlier spots. That the oldest spot is the one charged, and that a spot behind a planet isn't counted twice, are only tested.
+- **Two steps of darkening a patch only once are proved,** but the whole rule isn't.
+  - Where several planets hide a point at an instant, exactly one of them counts as the nearest.
+  - Light is added up along rings. On each ring, a planet is charged once for the arc that it covers, less the nearer planets' arcs. The same goes for a spot and the spots before it.
+  - The rest is only tested: which bodies are looked at, where their arcs are, adding up the rings, and that the oldest spot is the one charged.
+  - The rule isn't proved for a spot behind a planet, and **has a known bug there:** where their edges barely overlap, the patch can be darkened twice. In two-minute exposures, trials found a flux too low by 2 parts per million for a planet of radius 0.1 and a 10-degree spot, and by 190 for a body of radius 1 and a 30-degree spot. See REVIEWS.md.
 - **A setup is accepted exactly when all of it is within the ranges** in model/possible.stet, and a schedule exactly when each exposure's times, length, noise and photon noise are in range. No planet is accepted whose orbit is open, has no period or runs into the star, and no star that has no period or whose spots are brighter than it is. The field and the reason that a refusal gives are only tested.
 
 The main claims are in starspot.stet, proofs/schedules.stet and model/layers.stet. `stet prove --list-claims` lists them all.
@@ -115,7 +117,7 @@ The main claims are in starspot.stet, proofs/schedules.stet and model/layers.ste
 The prover can't follow a logarithm, a cube root or a sine. So the proofs about the history rest on checks that are made on every call, and that would panic rather than lose an event: no wait between random events is negative, no random flare is noticeably wider than the brightest could be, and the times, periods and lifetimes that are worked with are within bounds. Indexes and sums are checked at run time too.
 
 ## What's only tested
-- The brightness itself, against closed forms and against a plain picture of the system that shares none of the geometry. The picture checks each cause's share, and a scan of it checks the crossings' times. The integrals are numerical. Tests hold these to 1 part per million: a transit or an eclipse of an unspotted star by a body of any size, a flare that goes behind a planet or the star's edge, and some long exposures. They hold crowds of large spots to 10.
+- The brightness itself, against closed forms and against a plain picture of the system that shares none of the geometry. The picture checks each cause's share, and a scan of it checks the crossings' times. The integrals are numerical. Tests hold these to 1 part per million: a transit or an eclipse of an unspotted star by a body of any size, a flare that goes behind a planet or the star's edge, and some long exposures. They hold crowds of large spots to 10. A transit of a spotted star can be further off, by the bug above.
 - That a share of the flicker is its value times the light that's left at each instant, and is the mean of its pieces' shares to a thousandth of the amplitude.
 - That photon noise only sizes the draw, follows the light, and leaves the flux a number when the star is all dark.
 - That one long exposure takes about as much work as the same time in pieces, and that two granulations and five pulsations at most triple the time of a spotted star with a hot Jupiter.
