@@ -1,0 +1,86 @@
+// Tries spots and planets whose edges only just overlap, where a patch is easiest to darken twice.
+
+import ../starspot { System }
+import ../model/face { Star }
+import ../model/interval { Interval }
+import ../model/limb { LimbDarkening }
+import ../model/orbit { Orbit, Planet }
+import ../model/rotation { Rotation }
+import ../model/setup { Exposure, Setup }
+import ../model/spots { Spot }
+
+const even = LimbDarkening { linear: 0.0, quadratic: 0.0 }
+const still = Star { limb: even, rotation: Rotation { period: 1e7 } }
+
+const margin = 2e-6
+
+// It faces the observer at its peak, on day 0.
+fn spot_at(latitude: F64, radius: F64, half_life: F64) -> Spot {
+  life = Interval { start: -half_life, end: half_life }
+  Spot { life, peak_time: 0.0, latitude, longitude: 0.0, radius }
+}
+
+fn circle(period: F64, distance: F64, obliquity: F64 = 0.0) -> Orbit {
+  Orbit { period, transit_time: 0.0, semi_major_axis: distance, obliquity }
+}
+
+// A sample's flux, and what the spots and each of the planets add to it.
+data Seen { flux: F64, spots: F64, planets: List<F64> }
+
+fn look(setup: Setup, start: F64, end: F64) -> Seen {
+  seen = System(setup).observe([Exposure { time: Interval { start, end } }])
+  shares = seen.truth.shares[0]
+  Seen {
+    flux: seen.samples[0].flux,
+    spots: shares.filter(share => share.cause is :spot(_)).sum(share => share.change),
+    planets: List.filled_by(setup.planets.size, planet => {
+      shares
+        .filter(
+          share => share.cause is :crossing(at)
+            and seen.truth.crossings[at].kind == :transit(planet)
+        )
+        .sum(share => share.change)
+    }),
+  }
+}
+
+test "the edge of a spot behind a planet is darkened once, at any obliquity" {
+  obliquity = each(9.0, 0.0, 8.0, 45.0, 90.0, -171.0)
+  spotted = Setup { star: still, placed_spots: [spot_at(0.0, 30.0, 1e5)] }
+
+  large = Planet { radius: 1.0, orbit: circle(365.0, 215.0, obliquity) }
+  seen = look(Setup { ..spotted, planets: [large] }, 0.4028, 0.4042)
+  expect seen.flux.is_near(0.603095, margin)
+  expect seen.spots.is_near(-0.249999, margin) and seen.planets[0].is_near(-0.146906, margin)
+
+  small = Planet { radius: 0.3, orbit: circle(100.0, 90.0, obliquity) }
+  expect look(Setup { ..spotted, planets: [small] }, 0.1404, 0.1418).flux.is_near(0.670970, margin)
+}
+
+test "the edge of a spot behind a planet is darkened once on an ordinary star" {
+  star = Star {
+    limb: LimbDarkening { linear: 0.4, quadratic: 0.26 },
+    rotation: Rotation { period: 25.0 },
+    spot_contrast: 0.3,
+  }
+
+  planet = Planet { radius: 1.0, orbit: circle(20.0, 30.0) }
+  setup = Setup { star, placed_spots: [spot_at(10.0, 30.0, 100.0)], planets: [planet] }
+  seen = look(setup, 0.1606, 0.162)
+  expect seen.flux.is_near(0.675, margin) and seen.planets[0].is_near(-0.123193, margin)
+}
+
+test "a corner of a spot that only the further of two planets hides is darkened once" {
+  setup = Setup {
+    star: Star { limb: even, rotation: Rotation { period: 12.0, inclination: 30.0 } },
+    placed_spots: [spot_at(30.0, 60.0, 12.0)],
+    planets: [
+      Planet { radius: 1.0, orbit: Orbit { ..circle(4.0, 10.0, 90.0), inclination: 87.134 } },
+      Planet { radius: 0.5, orbit: Orbit { ..circle(4.0, 5.0), inclination: 95.739 } },
+    ],
+  }
+
+  seen = look(setup, -0.0007, 0.0007)
+  expect seen.flux.is_near(0.106642, margin) and seen.spots.is_near(-0.649506, margin)
+  expect seen.planets[0].is_near(-0.198301, margin) and seen.planets[1].is_near(-0.04555, margin)
+}
