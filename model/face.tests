@@ -1,5 +1,9 @@
 import math { pi }
-import ./plain { brightness_at, sum_over_disk }
+import random { Rng }
+import ./chance { Range }
+import ./plain {
+  Place, Round, area_within, brightness_at, light_under, outline_at_peak, sum_over_disk,
+}
 
 const even = LimbDarkening { linear: 0.0, quadratic: 0.0 }
 const sunlike = LimbDarkening { linear: 0.4, quadratic: 0.26 }
@@ -105,9 +109,7 @@ test "the light that's lost doesn't depend on which spot is charged" (
   shear: Tens,
 ) {
   (star, spots) = (star_with(tilt, shear), spots_at(places))
-
-  // The margin is for slivers that are thinner than an integral's points. See `overlap_step`.
-  expect total_loss(star, spots, 1.0).is_near(total_loss(star, spots.reversed(), 1.0), 1e-5)
+  expect total_loss(star, spots, 1.0).is_near(total_loss(star, spots.reversed(), 1.0), 5e-7)
 }
 
 test "a sliver that sticks out from a large spot is found" {
@@ -172,7 +174,7 @@ test "a body that covers the star leaves no light, however spotted it is" (
 ) {
   (star, spots) = (star_with(tilt, shear), spots_at(places))
   hidden = Face(star, spots, 0.0).hidden_light(disk(0.2, 0.1, 2.0), [])
-  expect (hidden + total_loss(star, spots, 0.0)).is_near(1.0, 1e-5)
+  expect (hidden + total_loss(star, spots, 0.0)).is_near(1.0, 5e-7)
 }
 
 // A picture of 30,000 points got this wrong, since its own spirals lined up with the spots'.
@@ -180,4 +182,102 @@ test "spots that are wound around a pole take what a plain picture says" {
   (star, spots) = (star_with(-9, -8), spots_at([(3, 9, 0), (1, -5, 4), (4, -7, 7)]))
   left = sum_over_disk(0.0, 0.0, 1.0, 1_000_000, (x, y) => brightness_at(star, spots, 2.5, x, y))
   expect total_loss(star, spots, 2.5).is_near(1.0 - left, 2e-5)
+}
+
+fn between(edit rng: Rng, low: F64, high: F64) -> F64 { Range { low, high }.draw_evenly(edit rng) }
+
+fn by_ratio(edit rng: Rng, low: F64, high: F64) -> F64 {
+  Range { low, high }.draw_by_ratio(edit rng)
+}
+
+// Returns spots and then bodies whose edges all pass close to one point, which may be close to the
+// star's edge too. Most run side by side there, and leave slivers. The rest leave small corners.
+fn grazing_shapes(edit rng: Rng, spots: Size, bodies: Size) -> List<Round> {
+  (around, is_at_edge) = (between(edit rng, -pi, pi), rng.chance(0.2))
+  ring = if is_at_edge { 1.0 - by_ratio(edit rng, 1e-5, 0.02) } else { rng.float().sqrt() }
+  (x, y, z) = (ring * around.cos(), ring * around.sin(), (1.0 - ring * ring).sqrt())
+  facing = if is_at_edge { around } else { between(edit rng, -pi, pi) }
+
+  List.filled_by(spots + bodies, at => {
+    // On the sky, the shape is in this direction from its edge.
+    inward = if rng.chance(0.25) {
+      between(edit rng, -pi, pi)
+    } else {
+      facing + F64(rng.below(2)) * pi
+    }
+
+    (dx, dy) = (inward.cos(), inward.sin())
+    miss = by_ratio(edit rng, 1e-4, 0.02) * if rng.chance(0.5) { 1.0 } else { -1.0 }
+    if at >= spots {
+      radius = by_ratio(edit rng, 0.05, 3.0)
+      return Round.disk(Place { x: x + radius * dx, y: y + radius * dy, z: 0.0 }, radius + miss)
+    }
+
+    // The way to the center is what's left of that direction, along the surface.
+    (radius, outward) = (between(edit rng, 0.05, 1.5), dx * x + dy * y)
+    along = radius.sin() / (1.0 - outward * outward).sqrt()
+    up = radius.cos() - along * outward
+    Round.cap(Place { x: up * x + along * dx, y: up * y + along * dy, z: up * z }, radius + miss)
+  })
+}
+
+// Checks what each spot takes, and what each body hides of the light that the spots leave.
+fn expect_each_patch_to_be_charged_once(inclination: F64, shapes: [Round]) {
+  tilt = inclination.to_radians()
+  var spots = List<Spot>(), bodies = List<Silhouette>()
+  for shape in shapes {
+    match shape {
+      :disk(center, radius) => bodies.push(disk(center.x, center.y, radius))
+      :cap(center, radius) => {
+        north = center.y * tilt.sin() + center.z * tilt.cos()
+        forward = center.z * tilt.sin() - center.y * tilt.cos()
+        (latitude, longitude) = (north.atan2(center.x.hypot(forward)), center.x.atan2(forward))
+        spots.push(spot_at(latitude.to_degrees(), longitude.to_degrees(), radius.to_degrees()))
+      }
+    }
+  }
+
+  face = Face(Star { limb: sunlike, rotation: Rotation { period: 10.0, inclination } }, spots, 0.0)
+  charged = List.filled_by(spots.size, at => face.spot_loss(at))
+    + List.filled_by(bodies.size, at => face.hidden_light(bodies[at], bodies[..at]))
+  for at, light in light_under(sunlike, shapes) { expect charged[at].is_near(light, 5e-7) }
+}
+
+test "each patch is charged once, however thin it is and wherever it lies" (seed: u64) {
+  set_time_limit(120s)
+  var rng = random.new(seed)
+  (spots, bodies) = each((1, 1), (1, 2), (2, 0), (2, 1), (4, 0), (2, 3))
+  inclination =
+    [0.0, 90.0, between(edit rng, 0.0, 180.0), between(edit rng, 0.0, 180.0)][rng.below(4)]
+  expect_each_patch_to_be_charged_once(inclination, grazing_shapes(edit rng, spots, bodies))
+}
+
+test "a body that grazes a sheared spot isn't charged for what the spot has taken" (seed: u64) {
+  set_time_limit(120s)
+  var rng = random.new(seed)
+
+  // The plain outline has to keep clear of the poles, and of the middle of the far side.
+  (tilt, north) = (between(edit rng, 0.0, 90.0), if rng.chance(0.5) { 1.0 } else { -1.0 })
+  latitude = north * between(edit rng, 35.0 - tilt, 55.0)
+  rotation = Rotation {
+    period: by_ratio(edit rng, 4.0, 400.0),
+    inclination: 90.0 - north * tilt,
+    shear: between(edit rng, -1.0, 1.0),
+  }
+
+  star = Star { limb: even, rotation }
+  spot = spot_at(latitude, between(edit rng, -120.0, 120.0), 30.0)
+  outline = outline_at_peak(star, spot)
+  face = Face(star, [spot], 0.0)
+  expect face.spot_loss(0).is_near(area_within(outline, 0.0, 0.0, 1.0) / pi, 5e-7)
+
+  // The body just reaches the spot's edge, or just fails to cover all of it.
+  (x, y) = (between(edit rng, -1.5, 1.5), between(edit rng, -1.5, 1.5))
+  distances = outline.map(place => (place.x - x).hypot(place.y - y)).sorted()
+  depth = by_ratio(edit rng, 1e-4, 0.02)
+  for radius in [distances[0] + depth, distances[distances.size - 1] - depth] {
+    body = disk(x, y, radius)
+    spared = Face(star, [], 0.0).hidden_light(body, []) - face.hidden_light(body, [])
+    expect spared.is_near(area_within(outline, x, y, radius) / pi, 5e-7)
+  }
 }
