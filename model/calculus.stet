@@ -14,6 +14,60 @@ pub fn boundary(inside: F64, outside: F64, halvings: Int, is_inside: fn(F64) -> 
   (yes + no) / 2.0
 }
 
+// Returns the places where a smooth function changes sign, however close together they are. It only
+// overlooks a dip that's within the tolerance of zero. There have to be at least four steps to each
+// of the function's waves, so that they show how sharply it can bend.
+pub fn zeros(over: Interval, steps: Size, tolerance: F64, f: fn(F64) -> F64) -> List<F64> {
+  places = List.filled_by(steps + 1, at => over.start + over.length() * F64(at) / F64(steps))
+  values = places.map(place => f(place))
+  if values.all(value => value.abs() <= tolerance) { return [] }
+
+  // A parabola strays from a straight line across a step by an eighth of its second difference.
+  // Twice that allows for sharper bends between the places.
+  var sag = 0.0
+  for at in 1..steps {
+    sag = max(sag, (values[at - 1] - 2.0 * values[at] + values[at + 1]).abs() / 4.0)
+  }
+
+  var found = List<F64>()
+  for at in 0..steps {
+    step = Interval { start: places[at], end: places[at + 1] }
+    add_zeros(edit found, step, (values[at], values[at + 1]), sag, tolerance, f)
+  }
+
+  found
+}
+
+// Halves a step until the function is straight in it, or can't reach zero. `sag` is how far it may
+// stray from the straight line between its values at the ends.
+fn add_zeros(
+  edit found: List<F64>,
+  step: Interval,
+  ends: (F64, F64),
+  sag: F64,
+  tolerance: F64,
+  f: fn(F64) -> F64,
+) {
+  (first, last) = ends
+  changes_sign = (first < 0.0) != (last < 0.0)
+  if sag > tolerance and (changes_sign or min(first.abs(), last.abs()) <= sag) {
+    (middle, value) = (step.middle(), f(step.middle()))
+
+    // allow(may-not-terminate): each halving quarters the sag, which soon falls to the tolerance.
+    add_zeros(edit found, Interval { ..step, end: middle }, (first, value), sag / 4.0, tolerance, f)
+    add_zeros(
+      edit found,
+      Interval { ..step, start: middle },
+      (value, last),
+      sag / 4.0,
+      tolerance,
+      f,
+    )
+  } else if changes_sign {
+    found.push(step.start + step.length() * first / (first - last))
+  }
+}
+
 // Cuts an interval at those of the marks that are inside it.
 pub fn split_at(whole: Interval, marks: [F64]) -> List<Interval> {
   var ends = marks.filter(mark => whole.start < mark < whole.end)
@@ -24,6 +78,22 @@ pub fn split_at(whole: Interval, marks: [F64]) -> List<Interval> {
     start: if at == 0 { whole.start } else { ends[at - 1] },
     end: ends[at],
   })
+}
+
+// A band this thin has no more than a hundred-millionth of the star's light.
+const least_band = 5e-9
+
+// Cuts an interval of latitudes or radii into bands for an integral. Marks that only rounding
+// tells apart count as one, since the thinnest band costs as much as any other.
+pub fn split_into_bands(whole: Interval, marks: [F64]) -> List<Interval> {
+  var kept = List<F64>()
+  for mark in marks.sorted() {
+    if (kept.last() else whole.start) + least_band < mark < whole.end - least_band {
+      kept.push(mark)
+    }
+  }
+
+  split_at(whole, kept)
 }
 
 // Visits an interval in equal steps, none of them longer than `longest`.

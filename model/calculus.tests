@@ -93,3 +93,22 @@ test "the ramps of panels follow a corner, and have its integral" {
   expect_to_follow(ramps, x => (x - 0.3).abs(), 1e-4)
   expect ramps.sum(ramp => ramp.mean * ramp.over.length()).is_near(area, 1e-15)
 }
+
+test "two zeros are found wherever they are, however close together" {
+  apart = each(0.3, 0.01, 1e-4)
+  for step in 0..100 {
+    first = 0.003 + F64(step) / 150.0
+    found = zeros(unit, 4, 1e-12, x => (x - first).sin() * (x - first - apart).sin())
+    expect found.size == 2
+    expect found[0].is_near(first, 1e-7) and found[1].is_near(first + apart, 1e-7)
+  }
+}
+
+test "rounding noise has no zeros" {
+  expect zeros(unit, 4, 1e-12, x => x.sin().powi(2) + x.cos().powi(2) - 1.0 + 1e-17).is_empty()
+}
+
+test "marks that only rounding tells apart make no band of their own" {
+  bands = split_into_bands(unit, [0.5 + 1e-15, 1.0 - 1e-15, 0.5, 1e-15, 0.500001, 7.0])
+  expect bands.map(band => (band.start, band.end)) == [(0.0, 0.5), (0.5, 0.500001), (0.500001, 1.0)]
+}

@@ -1,6 +1,7 @@
 // The spotted face of the star at one instant.
 
-import ./calculus { each_step, integrate_rounded, split_at }
+import ./calculus { each_step, integrate_rounded, split_into_bands }
+import ./edges { abrupt_latitudes }
 import ./interval { Interval, times_counted }
 import ./limb { LimbDarkening }
 import ./patch { Patch }
@@ -46,14 +47,12 @@ fn Face.spot_loss_behind(self, body: Silhouette, nearer: [Silhouette]) -> F64 {
   latitudes = hidden_latitudes(body, @tilt) else return 0.0
 
   touching = nearer.filter(other => other.touches(body))
-  edges = touching
-    .filter_map(other => hidden_latitudes(other, @tilt))
-    .flat_map(theirs => [theirs.start, theirs.end])
+  bodies = touching + [body]
 
   var loss = 0.0
   for at, patch in @patches {
     if not (patch.may_be_behind(body) and patch.latitudes().overlaps(latitudes)) { continue }
-    loss += @loss_within(at, patch.latitudes().shared_with(latitudes), edges, parallel => {
+    loss += @loss_within(at, patch.latitudes().shared_with(latitudes), bodies, parallel => {
       var left_out = Shadow(body, parallel).outside
       left_out.push(parallel.far_side())
       for other in touching { left_out.append(Shadow(other, parallel).inside) }
@@ -88,34 +87,24 @@ fn darkened_parts(
 // many latitudes at once. This is how far a spot may slide across those, in radians.
 const max_slide = 0.5
 
-// Likewise, a sliver of one spot may stick out from another, between an integral's points. Steps of
-// no more than this many radians keep what can be missed to a few millionths of the star's light.
-const overlap_step = 0.08
-
 // Returns what one of the spots takes away at these latitudes, apart from the arcs that are left
-// out, which have to include the far side. `edges` are latitudes where those begin or end.
+// out, which have to include the far side. The others may only end at the bodies' outlines.
 fn Face.loss_within(
   self,
   at: Size,
   latitudes: Interval,
-  edges: [F64],
+  bodies: [Silhouette],
   left_out: fn(Parallel) -> List<Arc>,
 ) -> F64 {
   patch = @patches[at]
   earlier = @patches[..at].filter(other => other.may_touch(patch))
 
-  var abrupt: List<F64> = [@tilt.polar_latitude(), -@tilt.polar_latitude()], lag = patch.lag.abs()
-  abrupt.extend(edges)
-  abrupt.extend(patch.abrupt_latitudes())
-  for other in earlier {
-    abrupt.extend(other.abrupt_latitudes())
-    lag = max(lag, other.lag.abs())
-  }
+  var lag = patch.lag.abs()
+  for other in earlier { lag = max(lag, other.lag.abs()) }
 
-  longest = min(max_slide / lag, if earlier.is_empty() { F64.infinity() } else { overlap_step })
   var light = 0.0
-  for band in split_at(latitudes, abrupt) {
-    each_step(band, longest, step => {
+  for band in split_into_bands(latitudes, abrupt_latitudes(patch, earlier, bodies, @tilt)) {
+    each_step(band, max_slide / lag, step => {
       light += integrate_rounded(step, light_tolerance, latitude => {
         parallel = @tilt.parallel(latitude)
         darkened_parts(patch, earlier, parallel, left_out(parallel))

@@ -38,6 +38,21 @@ pub fn Rotation.tilt(self) -> Tilt {
 // Nearer to a pole than this latitude, the surface is always in view, or never.
 pub fn Tilt.polar_latitude(self) -> F64 { min(@angle, pi - @angle) }
 
+// Turns a point that's counted toward longitude 90, toward the north pole and toward longitude 0
+// into its place on the sky.
+pub fn Tilt.to_sky(self, point: Vec3<F64>) -> Vec3<F64> {
+  vec3(point.x, point.y * @sin - point.z * @cos, point.y * @cos + point.z * @sin)
+}
+
+pub fn Tilt.from_sky(self, place: Vec3<F64>) -> Vec3<F64> {
+  vec3(place.x, place.y * @sin + place.z * @cos, place.z * @sin - place.y * @cos)
+}
+
+pub fn Tilt.latitude_of(self, place: Vec3<F64>) -> F64 {
+  point = @from_sky(place)
+  point.y.atan2(point.x.hypot(point.z))
+}
+
 // A circle of latitude. Its height above the equator's plane and its radius are in radii of the
 // star.
 pub data Parallel { height: F64, radius: F64, tilt: Tilt }
@@ -48,12 +63,7 @@ pub fn Tilt.parallel(self, latitude: F64) -> Parallel {
 
 // Returns a point's place on the sky. Its z is its mu, which is negative on the far side.
 pub fn Parallel.point(self, longitude: F64) -> Vec3<F64> {
-  forward = @radius * longitude.cos()
-  vec3(
-    @radius * longitude.sin(),
-    @height * @tilt.sin - forward * @tilt.cos,
-    @height * @tilt.cos + forward * @tilt.sin,
-  )
+  @tilt.to_sky(vec3(@radius * longitude.sin(), @height, @radius * longitude.cos()))
 }
 
 pub fn Parallel.far_side(self) -> Arc {

@@ -20,6 +20,18 @@ pub fn Silhouette.touches(self, other: Silhouette) -> Bool {
   @distance_to(other.x, other.y) < @radius + other.radius
 }
 
+// Returns the two points where the outlines cross, if they do.
+pub fn Silhouette.crossings_with(self, other: Silhouette) -> List<(F64, F64)> {
+  apart = @distance_to(other.x, other.y)
+  if not (@radius - other.radius).abs() < apart < @radius + other.radius { return [] }
+
+  // They're `along` the line between the centers, and `aside` from it.
+  (dx, dy) = ((other.x - @x) / apart, (other.y - @y) / apart)
+  along = (apart + (@radius - other.radius) * (@radius + other.radius) / apart) / 2.0
+  aside = max(@radius * @radius - along * along, 0.0).sqrt()
+  [aside, -aside].map(side => (@x + along * dx - side * dy, @y + along * dy + side * dx))
+}
+
 // A silhouette in polar coordinates.
 data Polar { distance: F64, direction: F64, radius: F64 }
 
@@ -55,16 +67,7 @@ fn abrupt_rings(bodies: [Silhouette]) -> List<F64> {
     rings.extend([(distance - a.radius).abs(), distance + a.radius])
 
     for b in bodies[..at] {
-      apart = a.distance_to(b.x, b.y)
-      if not (a.radius - b.radius).abs() < apart < a.radius + b.radius { continue }
-
-      // The two points are `along` the line from a to b, and `aside` from it.
-      (dx, dy) = ((b.x - a.x) / apart, (b.y - a.y) / apart)
-      along = (apart + (a.radius - b.radius) * (a.radius + b.radius) / apart) / 2.0
-      aside = max(a.radius * a.radius - along * along, 0.0).sqrt()
-      for side in [aside, -aside] {
-        rings.push((a.x + along * dx - side * dy).hypot(a.y + along * dy + side * dx))
-      }
+      rings.extend(a.crossings_with(b).map(((x, y)) => x.hypot(y)))
     }
   }
 
