@@ -1,4 +1,5 @@
-// Tries spots and planets whose edges only just overlap, where a patch is easiest to darken twice.
+// Tries edges that only just overlap, and planets that are equally near, where a patch is easiest
+// to darken twice or not at all.
 
 import ../starspot { System }
 import ../model/face { Star }
@@ -83,4 +84,31 @@ test "a corner of a spot that only the further of two planets hides is darkened 
   seen = look(setup, -0.0007, 0.0007)
   expect seen.flux.is_near(0.106642, margin) and seen.spots.is_near(-0.649506, margin)
   expect seen.planets[0].is_near(-0.198301, margin) and seen.planets[1].is_near(-0.04555, margin)
+}
+
+test "a patch that two planets at the same distance hide is darkened once" {
+  large = Planet { radius: 0.5, orbit: Orbit { ..circle(4.0, 10.0), transit_time: 1.0 } }
+  small = Planet {
+    radius: 0.3,
+    orbit: Orbit { ..circle(4.0, 10.0, 30.0), transit_time: each(13.0, 1.0) },
+  }
+
+  planets = if each(true, false) { [large, small] } else { [small, large] }
+
+  seen = look(Setup { star: still, planets }, 4.9644, 4.9658)
+  expect seen.flux.is_near(0.74551, margin) and seen.planets.sum().is_near(-0.25449, margin)
+}
+
+fn twins(one: Orbit, other: Orbit) -> Setup {
+  Setup { star: still, planets: [one, other].map(orbit => Planet { radius: 0.1, orbit }) }
+}
+
+test "twins hide what one does, though their periastrons or their transit times differ" {
+  orbit = circle(4.0, 10.0)
+  turned = twins(orbit, Orbit { ..orbit, periastron: 60.0 })
+  expect look(turned, 19.9416, 19.943).flux.is_near(0.990117, margin)
+
+  first = Orbit { ..circle(3.7, 10.0), transit_time: 1.0 }
+  later = twins(first, Orbit { ..first, transit_time: 12.1 })
+  expect look(later, 15.7458, 15.7472).flux.is_near(0.990166, margin)
 }

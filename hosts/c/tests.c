@@ -250,6 +250,51 @@ static void test_flicker_at_most_triples_the_time(size_t per_day) {
   EXPECT(ratio < 3);
 }
 
+enum { TWIN_EXPOSURES = 20000 };
+
+// Observes four weeks of these planets, and returns the least processor time of five tries.
+static double seconds_for_planets(starspot_Planet *planets, size_t count, double *fluxes) {
+  static starspot_Exposure schedule[TWIN_EXPOSURES];
+  for (size_t at = 0; at < TWIN_EXPOSURES; at++) {
+    schedule[at].time = (starspot_Interval){at * 0.0014, (at + 1) * 0.0014};
+  }
+
+  starspot_System system = make(with_planets(planets, count));
+  double least = INFINITY;
+  for (int attempt = 0; attempt < 5; attempt++) {
+    clock_t began = clock();
+    starspot_Observation seen = observe(&system, schedule, TWIN_EXPOSURES);
+    least = fmin(least, (double)(clock() - began) / CLOCKS_PER_SEC);
+    for (size_t at = 0; at < TWIN_EXPOSURES; at++) fluxes[at] = seen.samples.data[at].flux;
+    starspot_drop_Observation(&seen);
+  }
+
+  starspot_drop_System(&system);
+  return least;
+}
+
+// The other orbit has to be the same one, written differently.
+static void expect_twins_to_pass_for_one(starspot_Orbit orbit, starspot_Orbit other) {
+  static double alone[TWIN_EXPOSURES], together[TWIN_EXPOSURES];
+  starspot_Planet twins[] = {{.radius = 0.1, .orbit = orbit}, {.radius = 0.1, .orbit = orbit}};
+  seconds_for_planets(twins, 1, alone);
+  double alike = seconds_for_planets(twins, 2, together);
+
+  twins[1].orbit = other;
+  double ratio = seconds_for_planets(twins, 2, together) / alike;
+  printf("Twins took %.1f times as long when written differently.\n", ratio);
+  for (size_t at = 0; at < TWIN_EXPOSURES; at++) EXPECT(fabs(together[at] - alone[at]) < 1e-6);
+  EXPECT(ratio < 3);
+}
+
+static void test_twins_with_different_transit_times(void) {
+  starspot_Orbit orbit = jupiter.orbit;
+  orbit.period = 3.7;
+  starspot_Orbit later = orbit;
+  later.transit_time = 12.1;
+  expect_twins_to_pass_for_one(orbit, later);
+}
+
 int main(void) {
   test_a_transit_and_its_truth();
   test_refusals();
@@ -259,5 +304,6 @@ int main(void) {
   test_a_long_exposure_of_brief_spots();
   test_flicker_at_most_triples_the_time(720);
   test_flicker_at_most_triples_the_time(48);
+  test_twins_with_different_transit_times();
   puts("The C tests passed.");
 }
