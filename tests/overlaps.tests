@@ -1,11 +1,15 @@
 // Tries edges that only just overlap, and planets that are equally near, where a patch is easiest
 // to darken twice or not at all.
 
+import math { pi }
+import random { Rng }
 import ../starspot { System }
+import ../model/chance { Range }
 import ../model/face { Star }
 import ../model/interval { Interval }
 import ../model/limb { LimbDarkening }
 import ../model/orbit { Orbit, Planet }
+import ../model/plain { lens_area, place_on }
 import ../model/rotation { Rotation }
 import ../model/setup { Exposure, Setup }
 import ../model/spots { Spot }
@@ -111,4 +115,84 @@ test "twins hide what one does, though their periastrons or their transit times 
   first = Orbit { ..circle(3.7, 10.0), transit_time: 1.0 }
   later = twins(first, Orbit { ..first, transit_time: 12.1 })
   expect look(later, 15.7458, 15.7472).flux.is_near(0.990166, margin)
+}
+
+fn between(edit rng: Rng, low: F64, high: F64) -> F64 { Range { low, high }.draw_evenly(edit rng) }
+
+// Returns the same orbit, in other words.
+fn rewritten(edit rng: Rng, orbit: Orbit) -> Orbit {
+  orbits = F64(rng.below(9) - 4) * [0.0, 1.0, 1.0, 1000.0][rng.below(4)]
+  turn = if orbit.eccentricity == 0.0 { between(edit rng, 0.0, 360.0) } else { 360.0 }
+  Orbit {
+    ..orbit,
+    transit_time: orbit.transit_time + orbits * orbit.period,
+    periastron: orbit.periastron - turn * F64(rng.below(2)),
+    obliquity: orbit.obliquity - 360.0 * F64(rng.below(2)),
+  }
+}
+
+// Returns the shares of two planets that are wholly in front of an evenly lit star.
+fn plain_shares(planets: [Planet], time: Interval) -> List<F64> {
+  var shares = List.filled(2, 0.0)
+  for step in 0..5000 {
+    places = planets.map(
+      planet => place_on(planet.orbit, time.start + time.length() * (F64(step) + 0.5) / 5000.0)
+    )
+
+    apart = (places[0].x - places[1].x).hypot(places[0].y - places[1].y)
+    further = Int(places[1].z < places[0].z)
+    shares[further] += lens_area(planets[0].radius, planets[1].radius, apart) / pi / 5000.0
+  }
+
+  List.filled_by(2, at => shares[at] - planets[at].radius.powi(2))
+}
+
+test "planets at the same distance hide the same light, however their orbits are written" (
+  seed: u64,
+) {
+  set_time_limit(120s)
+  var rng = random.new(seed)
+  orbit = Orbit {
+    ..circle(between(edit rng, 2.0, 5.0), between(edit rng, 8.0, 12.0)),
+    inclination: between(edit rng, 88.0, 92.0),
+    eccentricity: if rng.chance(0.5) { 0.0 } else { between(edit rng, 0.0, 0.3) },
+    periastron: between(edit rng, 0.0, 360.0),
+  }
+
+  planets = List.filled_by(2 + rng.below(2), _ => Planet {
+    radius: [0.1, 0.3, 0.5][rng.below(3)],
+    orbit: Orbit { ..orbit, obliquity: [0.0, 10.0, 30.0][rng.below(3)] },
+  })
+
+  star = Star { ..still, limb: LimbDarkening { linear: 0.4, quadratic: 0.26 } }
+  spots = List.filled(rng.below(2), spot_at(between(edit rng, -30.0, 30.0), 20.0, 1e5))
+  start = between(edit rng, -0.06, 0.06)
+
+  // Orbits that are written alike tie exactly, so the first planet is always the one charged.
+  alike = Setup { star, placed_spots: spots, planets }
+  unlike = Setup {
+    ..alike,
+    planets: planets.map(planet => Planet { ..planet, orbit: rewritten(edit rng, planet.orbit) }),
+  }
+
+  seen = look(unlike, start, start + 0.0014)
+  expect seen.flux.is_near(look(alike, start, start + 0.0014).flux, 1e-6)
+  expect seen.planets.all(share => share <= 0.0)
+}
+
+test "of two planets that pass each other, each is charged just while it's nearer" (seed: u64) {
+  var rng = random.new(seed)
+
+  // The first is nearer, except for a moment in the middle that may be much shorter than a step.
+  moment = 0.004 * Range { low: 0.01, high: 1.0 }.draw_by_ratio(edit rng)
+  lead = 10.0 * ((pi / 2.0).powi(2) - (pi / 4.0).powi(2)) / 2.0 * (moment / 2.0).powi(2)
+  planets = [
+    Planet { radius: 0.1, orbit: circle(8.0, 10.0) },
+    Planet { radius: 0.05, orbit: rewritten(edit rng, circle(4.0, 10.0 + lead)) },
+  ]
+
+  time = Interval { start: between(edit rng, -0.004, -0.002), end: between(edit rng, 0.0, 0.004) }
+  seen = look(Setup { star: still, planets }, time.start, time.end)
+  expect seen.flux.is_near(0.99, 1e-7)
+  for at, share in plain_shares(planets, time) { expect seen.planets[at].is_near(share, margin) }
 }

@@ -295,6 +295,22 @@ static void test_twins_with_different_transit_times(void) {
   expect_twins_to_pass_for_one(orbit, later);
 }
 
+static void test_twins_written_in_any_way(void) {
+  // Rounding grows with the speed, the eccentricity and the time since the transit that's given.
+  const starspot_Orbit orbits[] = {
+      {.period = 3.7, .semi_major_axis = 10, .inclination = 88},
+      {.period = 3.7, .semi_major_axis = 30, .inclination = 90, .eccentricity = 0.9, .periastron = 200},
+      {.period = 0.25, .semi_major_axis = 30, .inclination = 90}};
+  for (size_t at = 0; at < COUNT(orbits); at++) {
+    starspot_Orbit turned = orbits[at], distant = orbits[at];
+    turned.periastron -= turned.eccentricity == 0 ? 60 : 360;
+    turned.obliquity = 360;
+    distant.transit_time = distant.period * round(2457000 / distant.period);
+    expect_twins_to_pass_for_one(orbits[at], turned);
+    expect_twins_to_pass_for_one(orbits[at], distant);
+  }
+}
+
 int main(void) {
   test_a_transit_and_its_truth();
   test_refusals();
@@ -305,5 +321,6 @@ int main(void) {
   test_flicker_at_most_triples_the_time(720);
   test_flicker_at_most_triples_the_time(48);
   test_twins_with_different_transit_times();
+  test_twins_written_in_any_way();
   puts("The C tests passed.");
 }
