@@ -117,7 +117,7 @@ test "a sliver that sticks out from a large spot is found" {
   expect total_loss(star, spots, 1.0).is_near(total_loss(star, spots.reversed(), 1.0), 1e-6)
 }
 
-fn disk(x: F64, y: F64, radius: F64) -> Silhouette { Silhouette { x, y, z: 9.0, radius } }
+fn disk(x: F64, y: F64, radius: F64) -> Silhouette { Silhouette { x, y, radius } }
 
 test "a planet inside a spot hides only the light that the spot has left" {
   contrast = each(0.0, 0.3)

@@ -74,6 +74,11 @@ pub fn Orbit.position(self, time: F64) -> Vec3<F64> {
   vec3(x * turn.cos() - y * turn.sin(), x * turn.sin() + y * turn.cos(), forward * tilt.sin())
 }
 
+// Returns a generous limit on how far rounding moves the position, which grows with each orbit.
+pub fn Orbit.rounding(self, time: F64) -> F64 {
+  1e-13 * @semi_major_axis * (1.0 + (time - @transit_time).abs() / @period)
+}
+
 // A dark body on an orbit, which has to stay clear of the star's surface.
 pub data Planet {
   // In radii of the star.
@@ -100,15 +105,11 @@ pub fn Planet.silhouette(self, time: F64) -> Silhouette? {
   claim (result is not none) == (@orbit.position(time).z > 0.0)
   claim if result is some(outline) {
     place = @orbit.position(time)
-    identical(outline, Silhouette { x: place.x, y: place.y, z: place.z, radius: @radius })
+    identical(outline, Silhouette { x: place.x, y: place.y, radius: @radius })
   }
 
   place = @orbit.position(time)
-  if place.z > 0.0 {
-    Silhouette { x: place.x, y: place.y, z: place.z, radius: @radius }
-  } else {
-    none
-  }
+  if place.z > 0.0 { Silhouette { x: place.x, y: place.y, radius: @radius } } else { none }
 }
 
 // The planet's distance from the star on the sky, as a part of its true distance.

@@ -1,7 +1,7 @@
 // The light that round, dark bodies hide from a star without spots. Lengths are in radii of the
 // star, and measured on the sky from its center.
 
-import ./calculus { integrate_rounded, split_at }
+import ./calculus { integrate_rounded, split_into_bands }
 import ./interval { Interval, times_counted }
 import ./limb { LimbDarkening }
 import ./ring { Arc, half_width_above, uncovered }
@@ -9,8 +9,8 @@ import ./ring { Arc, half_width_above, uncovered }
 // The error that's aimed for in each integral over the star's face, as a part of all its light.
 pub const light_tolerance = 1e-8
 
-// A body's outline on the sky. The larger its z, the nearer it is to the observer.
-pub data Silhouette { x: F64, y: F64, z: F64, radius: F64 }
+// A body's outline on the sky.
+pub data Silhouette { x: F64, y: F64, radius: F64 }
 
 pub fn Silhouette.distance_to(self, x: F64, y: F64) -> F64 {
   ((@x - x) * (@x - x) + (@y - y) * (@y - y)).sqrt()
@@ -86,7 +86,7 @@ pub fn hidden_light(limb: LimbDarkening, body: Silhouette, nearer: [Silhouette])
 
   touching = nearer.filter(other => other.touches(body))
   others = touching.map(other => other.polar())
-  bands = split_at(rings, abrupt_rings(touching + [body]))
+  bands = split_into_bands(rings, abrupt_rings(touching + [body]))
   bands.sum(band => integrate_rounded(band, light_tolerance, ring => {
     angle = hidden_parts(own, others, ring).sum(part => part.length())
     angle * ring * limb.brightness((1.0 - ring * ring).sqrt())

@@ -4,7 +4,7 @@ import ./plain { lens_area }
 const even = LimbDarkening { linear: 0.0, quadratic: 0.0 }
 const sunlike = LimbDarkening { linear: 0.4, quadratic: 0.26 }
 
-fn disk(x: F64, y: F64, radius: F64) -> Silhouette { Silhouette { x, y, z: 9.0, radius } }
+fn disk(x: F64, y: F64, radius: F64) -> Silhouette { Silhouette { x, y, radius } }
 
 fn hidden_by_all(limb: LimbDarkening, bodies: [Silhouette]) -> F64 {
   var total = 0.0

@@ -1,6 +1,6 @@
 // Adds up the light that crossing bodies hide over time.
 
-import ./calculus { Ramp, each_step, integrate_abrupt, split_at }
+import ./calculus { Ramp, each_step, integrate_abrupt, split_at, zeros }
 import ./interval { Interval }
 import ./layers { nearer_than }
 import ./orbit { Orbit, Planet }
@@ -41,27 +41,52 @@ pub fn split_at_contacts(exposure: Interval, transits: [Transit]) -> List<Interv
   split_at(exposure, transits.flat_map(transit => [transit.time.start, transit.time.end]))
 }
 
+// Cuts a step wherever one planet becomes nearer than another, by more than rounding.
+fn split_at_passings(step: Interval, planets: [Planet]) -> List<Interval> {
+  var moments = List<F64>()
+  for at, one in planets {
+    for other in planets[..at] {
+      rounding = one.orbit.rounding(step.end) + other.orbit.rounding(step.end)
+      moments.append(
+        zeros(step, 2, rounding, time => one.orbit.position(time).z - other.orbit.position(time).z)
+      )
+    }
+  }
+
+  split_at(step, moments)
+}
+
+// Says how near a planet is, in a time in which it passes no other. It looks twice, since two may
+// draw level for an instant.
+fn nearness_in(piece: Interval, planet: Planet) -> F64 {
+  [0.25, 0.75].sum(part => planet.orbit.position(piece.start + part * piece.length()).z) / 2.0
+}
+
 // Returns the light that one of the planets hides at an instant. `light_behind` is given its
 // outline and those of the nearer planets.
 fn hidden_by(
   planets: [Planet],
+  nearness: [F64],
   at: Size,
   time: F64,
   light_behind: fn(F64, Silhouette, [Silhouette]) -> F64,
 ) -> F64 {
-  require at < planets.size
+  require at < planets.size, nearness.size == planets.size
 
   // **Nothing from behind.**
   claim if planets[at].orbit.position(time).z <= 0.0 { result == 0.0 }
 
   // **Darkened once.** A planet in front is charged for what the nearer ones leave.
   claim if planets[at].silhouette(time) is some(body) {
-    identical(result, light_behind(time, body, nearer_than(outlines_of(planets, time), at)))
+    identical(
+      result,
+      light_behind(time, body, nearer_than(outlines_of(planets, time), nearness, at)),
+    )
   }
 
   outlines = outlines_of(planets, time)
   body = outlines[at] else return 0.0
-  light_behind(time, body, nearer_than(outlines, at))
+  light_behind(time, body, nearer_than(outlines, nearness, at))
 }
 
 fn outlines_of(planets: [Planet], time: F64) -> List<Silhouette?> {
@@ -90,13 +115,18 @@ pub fn total_hidden(
     under_way = positions.map(at => transits[at])
     planets = under_way.map(transit => transit.planet)
     each_step(part, min(longest_step, transit_step(under_way)), step => {
-      for at, position in positions {
-        totals[position] += integrate_abrupt(
-          step,
-          mean_tolerance * step.length(),
-          time => hidden_by(planets, at, time, light_behind),
-          follow,
-        )
+      for piece in split_at_passings(step, planets) {
+        // Each planet's integral looks at instants of its own. So they have to agree beforehand on
+        // which is nearer, or a patch could be charged to two of them, or to none.
+        nearness = planets.map(planet => nearness_in(piece, planet))
+        for at, position in positions {
+          totals[position] += integrate_abrupt(
+            piece,
+            mean_tolerance * piece.length(),
+            time => hidden_by(planets, nearness, at, time, light_behind),
+            follow,
+          )
+        }
       }
     })
   }

@@ -66,6 +66,6 @@ test "a planet behind the star neither hides it nor shields it from another" {
     orbit: Orbit { ..front.orbit, transit_time: front.orbit.period / 2.0 },
   }
 
-  expect hidden_by([behind, front], 0, 0.0, (_, _, _) => 1.0) == 0.0
-  expect hidden_by([behind, front], 1, 0.0, (_, _, nearer) => F64(nearer.size)) == 0.0
+  expect hidden_by([behind, front], [2.0, 1.0], 0, 0.0, (_, _, _) => 1.0) == 0.0
+  expect hidden_by([behind, front], [2.0, 1.0], 1, 0.0, (_, _, nearer) => F64(nearer.size)) == 0.0
 }
