@@ -3,9 +3,9 @@
 set -eu
 
 stet build --lib c starspot.stet -o dist/c
-for program in hosts/c/*.c; do
-  cc -O2 -Wall -Wextra -Werror -iquote dist/c "$program" dist/c/libstarspot.a -pthread -lm \
-    -o "dist/$(basename "$program" .c)"
+for program in tests demo survey; do
+  cc -O2 -Wall -Wextra -Werror -iquote dist/c "hosts/c/$program.c" dist/c/libstarspot.a -pthread -lm \
+    -o "dist/$program"
 done
 
 dist/tests
