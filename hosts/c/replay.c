@@ -102,7 +102,49 @@ static void test_a_lifelong_spot(void) {
                 with_placed(crowded, spots, COUNT), DAYS, 4.0 / 3);
 }
 
+typedef enum { AS_BORN, REVERSED, SHUFFLED } Order;
+typedef enum { BRIEF, ONE_LIFELONG, OF_EVERY_LENGTH } Lives;
+
+enum { SPOTS_A_DAY = 4 };
+
+// The spots are on the side that's never seen, so that finding them is most of the work.
+static starspot_Setup with_unseen_spots(starspot_Spot *spots, size_t days, Order order, Lives lives) {
+  size_t count = days * SPOTS_A_DAY;
+  for (size_t at = 0; at < count; at++) {
+    double birth = (double)at / SPOTS_A_DAY, life = 1;
+    if (lives == ONE_LIFELONG && at == 0) life = days;
+    if (lives == OF_EVERY_LENGTH) life = (double)((at + 1) & -(at + 1)) / SPOTS_A_DAY;
+    spots[order == REVERSED ? count - 1 - at : at] =
+        (starspot_Spot){.life = {birth, birth + life}, .peak_time = birth, .latitude = -60, .radius = 1};
+  }
+
+  for (size_t at = 1; order == SHUFFLED && at < count; at++) {
+    size_t other = (size_t)rand() % (at + 1);
+    starspot_Spot spot = spots[at];
+    spots[at] = spots[other];
+    spots[other] = spot;
+  }
+
+  starspot_Setup setup = with_placed(active, spots, count);
+  setup.star.rotation.inclination = 0;
+  setup.flare_activity.per_day = 1;
+  return setup;
+}
+
+// Sixteen times the days should take about sixteen times as long. If each exposure or flare looked
+// through the list, it would be nearer 256.
+static void test_time_grows_with_the_days(Order order, Lives lives) {
+  enum { FEW = 2000, MANY = 16 * FEW };
+  static starspot_Spot few[FEW * SPOTS_A_DAY], many[MANY * SPOTS_A_DAY];
+  require_ratio("Sixteen times the days", with_unseen_spots(many, MANY, order, lives), MANY,
+                with_unseen_spots(few, FEW, order, lives), FEW, 40);
+}
+
 int main(void) {
+  for (Order order = AS_BORN; order <= SHUFFLED; order++) {
+    for (Lives lives = BRIEF; lives <= OF_EVERY_LENGTH; lives++) test_time_grows_with_the_days(order, lives);
+  }
+
   test_a_century_with_flares();
   test_a_lifelong_spot();
 }
