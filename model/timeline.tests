@@ -10,3 +10,17 @@ test "it finds what a plain search does" (events: List<(Day, Day)>, from: Day, t
 
   expect timeline.overlapping(Interval { start: F64(from), end: F64(to) }) == expected
 }
+
+test "an event that outlives many others is found for all of its life" {
+  long = each(0, 1, 63, 64, 65, 200)
+  events = List.filled_by(300, at => Interval {
+    start: F64(at),
+    end: if at == long { 250.0 } else { F64(at + 1) },
+  })
+
+  timeline = Timeline(events)
+  for day in 0..300 {
+    expected: List<Int> = if long < day < 250 { [long, day] } else { [day] }
+    expect timeline.overlapping(Interval { start: F64(day), end: F64(day + 1) }) == expected
+  }
+}
