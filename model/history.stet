@@ -9,6 +9,7 @@ import ./orbit { Planet }
 import ./order { during, put_in_order }
 import ./setup { Setup }
 import ./spots { Spot }
+import ./timeline { Timeline }
 
 // Each list is in order of the events' starts.
 pub data History { spots: List<Spot>, flares: List<Flare>, crossings: List<Crossing> }
@@ -95,18 +96,36 @@ fn flares_during(setup: Setup, span: Interval) -> List<Flare> {
 
   placed = setup.placed_flares.filter(flare => flare.time().overlaps(span))
   eruptions = setup.flare_activity.eruptions_during(setup.seed, span)
-  drawn = eruptions.map(eruption => flare_of(setup, eruption))
-  prove identical(drawn, eruptions.map(each => sited(setup, each)))
+  drawn = flares_of(setup, eruptions)
   proof siting_keeps_times(setup, setup.flare_activity.all_eruptions(setup.seed), span)
   put_in_order(placed + drawn, flare => flare.time())
 }
 
-// A flare that peaked before a span may have come from a spot that's gone by then.
-fn flare_of(setup: Setup, eruption: Eruption) -> Flare {
-  claim identical(result.time(), eruption.time())
+// Gives each eruption a site. A flare that peaked before a span may have come from a spot that's
+// gone by then, so this looks up spots of its own.
+fn flares_of(setup: Setup, eruptions: [Eruption]) -> List<Flare> {
+  proved require every eruption in eruptions { not eruption.peak_time.is_nan() }
+  claim identical(result, eruptions.map(each => sited(setup, each)))
 
-  peak = Interval { start: eruption.peak_time, end: eruption.peak_time }
-  eruption.flare(spots_during(setup, peak), setup.star.rotation)
+  peaks = Interval {
+    start: eruptions.map(eruption => eruption.peak_time).min() else return [],
+    end: eruptions.map(eruption => eruption.peak_time).max() else return [],
+  }
+
+  // The random spots are drawn for each peak, since there may be far too many to list between.
+  placed = put_in_order(setup.placed_spots.filter(spot => spot.life.overlaps(peaks)), life_of)
+  lives = Timeline(placed.map(life_of))
+  eruptions.map(eruption => {
+    peak = peak_of(eruption)
+    alive = lives.overlapping(peak).map(at => placed[at])
+    drawn = setup.spot_activity.spots_during(setup.seed, peak)
+    proof finds_the_spots(setup, peaks, peak)
+    eruption.flare(put_in_order(alive + drawn, life_of), setup.star.rotation)
+  })
+}
+
+fn peak_of(eruption: Eruption) -> Interval {
+  Interval { start: eruption.peak_time, end: eruption.peak_time }
 }
 
 // These have names because the prover doesn't match up two closures that only read a field.

@@ -11,7 +11,7 @@ pub spec fn during<T: Exact>(events: [T], time_of: fn(T) -> Interval, span: Inte
 }
 
 // Events that start together keep the order that they had.
-spec fn in_order<T: Exact>(events: [T], time_of: fn(T) -> Interval) -> List<T> {
+pub spec fn in_order<T: Exact>(events: [T], time_of: fn(T) -> Interval) -> List<T> {
   decreases events.size
   claim result.size == events.size
 
@@ -75,4 +75,21 @@ pub proof fn shorter_span_agrees<T: Exact>(
     event => time_of(event).overlaps(long),
     event => time_of(event).overlaps(short),
   )
+}
+
+// It makes no difference if the first of two lists was put in order before they were joined.
+pub proof fn part_may_be_in_order<T: Exact>(first: [T], second: [T], time_of: fn(T) -> Interval) {
+  decreases second.size
+  require have_starts(first, time_of)
+  claim identical(
+    in_order(in_order(first, time_of) + second, time_of),
+    in_order(first + second, time_of),
+  )
+
+  if second.is_empty() {
+    is_sorted_by_start(first, time_of)
+    sorted_stays(in_order(first, time_of), time_of)
+  } else {
+    part_may_be_in_order(first, second[..second.size - 1], time_of)
+  }
 }

@@ -96,3 +96,26 @@ proof fn none_between(events: [Interval], time: Interval, first: Int, end: Int) 
 
   if first < end { none_between(events, time, first, end - 1) }
 }
+
+pub spec fn positions_in(times: [Interval], time: Interval) -> List<Int> {
+  range_list(0, times.size).filter(at => times[at].overlaps(time))
+}
+
+// Among the first `count` events, looking up the positions that overlap a time gives the events
+// that do.
+pub proof fn picks<T: Exact>(
+  events: [T],
+  when: fn(T) -> Interval,
+  times: [Interval],
+  time: Interval,
+  count: Int,
+) {
+  decreases count
+  require identical(times, events.map(when)), 0 <= count <= events.size
+  claim identical(
+    range_list(0, count).filter(at => times[at].overlaps(time)).map(at => events[at]),
+    events[..count].filter(event => when(event).overlaps(time)),
+  )
+
+  if count > 0 { picks(events, when, times, time, count - 1) }
+}

@@ -71,6 +71,19 @@ proof fn is_sorted_by_start<T: Exact>(events: [T], time_of: fn(T) -> Interval) {
   }
 }
 
+proof fn sorted_stays<T: Exact>(events: [T], time_of: fn(T) -> Interval) {
+  decreases events.size
+  require events.sorted((a, b) => time_of(a).start < time_of(b).start)
+  claim identical(in_order(events, time_of), events)
+
+  if events.last() is some(last) {
+    rest = events[..events.size - 1]
+    sorted_stays(rest, time_of)
+    filter_all(rest, other => not time_of(last).start < time_of(other).start)
+    filter_none(rest, other => time_of(last).start < time_of(other).start)
+  }
+}
+
 // The position that each event of `in_order` came from.
 spec fn sources<T: Exact>(events: [T], time_of: fn(T) -> Interval) -> List<Int> {
   decreases events.size

@@ -1,5 +1,7 @@
 part of photometry
 
+import ../timeline { picks, positions_in }
+
 proof fn picks_its_part(photometer: Photometer, time: Interval, events: History) {
   history = photometer.history
 
@@ -23,10 +25,6 @@ proof fn picks_its_part(photometer: Photometer, time: Interval, events: History)
   picks(history.crossings, time_of, photometer.crossings.events, time, history.crossings.size)
 }
 
-spec fn positions_in(times: [Interval], time: Interval) -> List<Int> {
-  range_list(0, times.size).filter(at => times[at].overlaps(time))
-}
-
 proof fn names_the_same_events(shares: [Share], history: History, own: [Share], events: History) {
   require shares.size == own.size
   require every at, share in shares {
@@ -39,25 +37,6 @@ proof fn names_the_same_events(shares: [Share], history: History, own: [Share], 
   effects = by_event(shares, history.spots, history.flares, history.crossings)
   claim identical(effects, by_event(own, events.spots, events.flares, events.crossings))
   claim every (event, _) in effects { event is not none }
-}
-
-// Among the first `count` events, looking up the positions that overlap a time gives the events
-// that do.
-proof fn picks<T: Exact>(
-  events: [T],
-  when: fn(T) -> Interval,
-  times: [Interval],
-  time: Interval,
-  count: Int,
-) {
-  decreases count
-  require identical(times, events.map(when)), 0 <= count <= events.size
-  claim identical(
-    range_list(0, count).filter(at => times[at].overlaps(time)).map(at => events[at]),
-    events[..count].filter(event => when(event).overlaps(time)),
-  )
-
-  if count > 0 { picks(events, when, times, time, count - 1) }
 }
 
 // To a proof, this is none if the call wouldn't return.
