@@ -129,6 +129,14 @@ test "a flare brightens the exposures that it overlaps" {
   expect seen.samples[1].flux.is_near(1.0 + 0.5 * 0.001 * 1.827 / 0.1, 1e-5)
 }
 
+test "a flare is above half its height for 0.913 widths" {
+  star = Star { ..even, rotation: Rotation { period: 1e7 } }
+  flare = Flare { ..brief_flare, peak_time: 0.0, width: 1.0, amplitude: 1.0 }
+  schedule = [-0.272, -0.27, 0.641, 0.643].map(day => exposure(day - 1e-6, day + 1e-6))
+  seen = System(Setup { star, placed_flares: [flare] }).observe(schedule)
+  expect seen.samples.map(sample => sample.flux > 1.5) == [false, true, true, false]
+}
+
 // It's over before a planet that's at the star's center at its peak has moved off it.
 fn flash(peak_time: F64, latitude: F64) -> Flare {
   Flare { ..brief_flare, peak_time, latitude, width: 1e-4 }

@@ -8,6 +8,7 @@ for program in tests demo survey; do
     -o "dist/$program"
 done
 
+grep -q "0.913 widths" dist/c/starspot.h  # It's what starspot.tests measures.
 dist/tests
 dist/demo | diff test/demo.expected -
 test "$(dist/demo --csv | wc -l)" -eq 1273
