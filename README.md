@@ -71,6 +71,8 @@ out/starspot.h describes every field. Times are in days, angles in degrees, and 
 | A dip that repeats like a short orbit's | `pulsations`. Each is a cosine, with an `amplitude`, a `period` and a `peak_time` |
 | A wrong period | Gaps in the schedule. `is_observed` says which crossings were missed |
 
+A flare's `width` is the time scale of the template of Davenport and others (2014). A flare is above half its height for 0.913 widths.
+
 Granulations and pulsations, together the *flicker*, scale the light that spots and planets leave, so they fade in an eclipse. These bring a Sun-like star to about 12 parts per million over 6.5 hours. Nearly all of that is the granulation's, since five-minute waves average out.
 
 ```c

@@ -14,7 +14,8 @@ import ./spots { Spot }
 // A bright point that turns with the surface. It lasts from one width before its peak to 40 after.
 pub data Flare {
   peak_time: F64,
-  // Its full width at half its height, in days.
+  // The time scale of the template of Davenport and others (2014), in days. A flare is above half
+  // its height for 0.913 widths.
   width: F64,
   // The light that it adds at its peak, as a part of the star's, if it faces the observer.
   amplitude: F64,
@@ -56,7 +57,7 @@ pub data FlareActivity {
   per_day: F64 = 0.0,
   // Flares that are twice as bright are half as common.
   amplitude: Range = Range { low: 0.0, high: 0.0 },
-  // Of the faintest, in days. Widths grow as the cube root of the amplitude.
+  // The faintest flare's `width`, in days. Widths grow as the cube root of the amplitude.
   width: F64 = 0.0,
 }
 
