@@ -315,6 +315,20 @@ test "the disk has to dim toward its edge, and no further than black" {
     == field
 }
 
+fn with_limb(linear: F64, quadratic: F64) -> Setup {
+  Setup { star: Star { ..even, limb: LimbDarkening { linear, quadratic } } }
+}
+
+test "a limit that's worked out from the input is written without rounding dust" {
+  (quadratic, text) = each((0.5, "0.5"), (0.2000001, "0.2000001"))
+  expect System(with_limb(0.8, quadratic)) fails Problem {
+    field: "star.limb.quadratic",
+    reason: "must be from -0.4 to 0.2, but is {text}",
+  }
+
+  expect refusal(with_limb(0.8, 0.2)) == "nothing"
+}
+
 test "an exposure has to have a length" {
   end = each(2.0, 1.0, F64.nan(), 2e7)
   expect refusal(plain, [around(1.0), exposure(2.0, end)]) == "schedule[1].time.end"
@@ -465,4 +479,17 @@ test "decimals that add up to the limit are accepted, however they round" {
     == "nothing"
   expect refusal(Setup { ..plain, pulsations: List.filled(count, wave(0.5 / F64(count))) })
     == "nothing"
+}
+
+test "a sum is written without rounding dust" {
+  (second, sum) = each((0.011, "0.021"), (0.010000001, "0.020000001"))
+  expect System(Setup { ..plain, granulations: [grain(0.01), grain(second)] }) fails Problem {
+    field: "granulations[1].amplitude",
+    reason: "takes the sum of the amplitudes to {sum}, which is more than 0.02",
+  }
+
+  expect System(Setup { ..plain, pulsations: [wave(0.1), wave(0.2), wave(0.3)] }) fails Problem {
+    field: "pulsations[2].amplitude",
+    reason: "takes the sum of the amplitudes to 0.6, which is more than 0.5",
+  }
 }
