@@ -25,9 +25,22 @@ const max_days = 1e7
 fn check_range(field: Str, value: F64, low: F64, high: F64) fails Problem {
   claim succeeds == (low <= value <= high)
 
-  if not low <= value <= high {
-    fail Problem { field, reason: "must be from {low} to {high}, but is {value}" }
+  if not low <= value <= high { fail out_of_range(field, value, low, high) }
+}
+
+fn out_of_range(field: Str, value: F64, low: F64, high: F64) -> Problem {
+  Problem { field, reason: "must be from {low} to {high}, but is {value}" }
+}
+
+// Tidies a number that was worked out from the input, and that rounding may have moved by `error`.
+// Returns the shortest decimal that's so close, among those that keep the refusal true.
+fn without_dust(number: F64, error: F64, keeps_refusal: fn(F64) -> Bool) -> F64 {
+  for places in 0..=17 {
+    rounded = number.to_fixed(places).to_float() else panic("a number reads back")
+    if rounded.is_near(number, error) and keeps_refusal(rounded) { return rounded }
   }
+
+  number
 }
 
 fn check_time(field: Str, time: F64) fails Problem { check_range(field, time, -max_days, max_days) }
@@ -69,7 +82,11 @@ fn check_limb(limb: LimbDarkening) fails Problem {
   check_range("linear", limb.linear, 0.0, 2.0)
 
   // Two decimals that add up to 1 may come to a little more as doubles.
-  check_range("quadratic", limb.quadratic, -limb.linear / 2.0, 1.0 - limb.linear + F64.epsilon())
+  (low, high) = (-limb.linear / 2.0, 1.0 - limb.linear + F64.epsilon())
+  if not low <= limb.quadratic <= high {
+    limit = without_dust(1.0 - limb.linear, F64.epsilon(), rounded => low <= rounded <= high)
+    fail out_of_range("quadratic", limb.quadratic, low, limit)
+  }
 }
 
 fn check_star(star: Star) fails Problem {
@@ -211,9 +228,11 @@ fn check_total(name: Str, amplitudes: [F64], limit: F64) fails Problem {
 
     // Decimals that add up to the limit may come to a little more as doubles, with each addition.
     if not total <= limit * (1.0 + F64(at) * F64.epsilon()) {
+      error = total * F64(at + 2) * F64.epsilon() / 2.0
+      sum = without_dust(total, error, rounded => rounded > limit)
       fail Problem {
         field: "{name}[{at}].amplitude",
-        reason: "takes the sum of the amplitudes to {total}, which is more than {limit}",
+        reason: "takes the sum of the amplitudes to {sum}, which is more than {limit}",
       }
     }
   }
