@@ -74,9 +74,11 @@ pub fn Orbit.position(self, time: F64) -> Vec3<F64> {
   vec3(x * turn.cos() - y * turn.sin(), x * turn.sin() + y * turn.cos(), forward * tilt.sin())
 }
 
-// Returns a generous limit on how far rounding moves the position, which grows with each orbit.
+// Returns about how far rounding may move the position. That grows with the body's top speed, and
+// with each turn from its transit time.
 pub fn Orbit.rounding(self, time: F64) -> F64 {
-  1e-13 * @semi_major_axis * (1.0 + (time - @transit_time).abs() / @period)
+  turns = (time - @transit_time).abs() / @period
+  @semi_major_axis / (1.0 - @eccentricity) * (1e-13 + 1e-15 * turns)
 }
 
 // A dark body on an orbit, which has to stay clear of the star's surface.

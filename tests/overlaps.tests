@@ -180,7 +180,7 @@ test "planets at the same distance hide the same light, however their orbits are
   expect seen.planets.all(share => share <= 0.0)
 }
 
-test "of two planets that pass each other, each is charged just while it's nearer" (seed: u64) {
+fn expect_passing_planets_to_be_charged_in_turn(seed: u64) {
   var rng = random.new(seed)
 
   // The first is nearer, except for a moment in the middle that may be much shorter than a step.
@@ -195,4 +195,12 @@ test "of two planets that pass each other, each is charged just while it's neare
   seen = look(Setup { star: still, planets }, time.start, time.end)
   expect seen.flux.is_near(0.99, 1e-7)
   for at, share in plain_shares(planets, time) { expect seen.planets[at].is_near(share, margin) }
+}
+
+test "of two planets that pass each other, each is charged just while it's nearer" (seed: u64) {
+  expect_passing_planets_to_be_charged_in_turn(seed)
+}
+
+test "a slight lead isn't taken for rounding, though the transit time is thousands of orbits away" {
+  expect_passing_planets_to_be_charged_in_turn(262_156)
 }
