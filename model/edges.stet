@@ -41,7 +41,7 @@ pub fn abrupt_latitudes(
 // body's.
 fn corners(patch: Patch, others: [Patch], bodies: [Silhouette]) -> List<Vec3<F64>> {
   var points = patch.tips()
-  if patch.center.z < patch.reach { points.append(patch.edge_zeros(0.0, point => point.z)) }
+  if patch.may_reach_far_side() { points.append(patch.edge_zeros(0.0, point => point.z)) }
 
   for other in others {
     if patch.may_touch(other) {

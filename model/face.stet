@@ -31,8 +31,11 @@ pub fn Face.new(star: Star, spots: [Spot], time: F64) -> Face {
 
 // Returns the part of the star's light that one of the spots takes away.
 pub fn Face.spot_loss(self, at: Size) -> F64 {
-  if not @patches[at].may_be_visible() { return 0.0 }
-  @loss_within(at, @patches[at].latitudes(), [], parallel => [parallel.far_side()])
+  patch = @patches[at]
+  if not patch.may_be_visible() { return 0.0 }
+  @loss_within(at, patch.latitudes(), [], parallel => {
+    if patch.may_reach_far_side() { [parallel.far_side()] } else { [] }
+  })
 }
 
 // Returns the part of the star's light that a body hides, apart from what the nearer ones do. Light
@@ -88,7 +91,8 @@ fn darkened_parts(
 const max_slide = 0.5
 
 // Returns what one of the spots takes away at these latitudes, apart from the arcs that are left
-// out, which have to include the far side. The others may only end at the bodies' outlines.
+// out, which have to include any of it that's on the far side. The others may only end at the
+// bodies' outlines.
 fn Face.loss_within(
   self,
   at: Size,

@@ -119,9 +119,11 @@ fn Patch.edge_at(self, angle: F64) -> Vec3<F64> {
   middle.tilt.to_sky(vec3(forward * sin + aside * cos, height, forward * cos - aside * sin))
 }
 
-// These three are only for skipping work, so they may say yes when the truth is no.
+// These four are only for skipping work, so they may say yes when the truth is no.
 
 pub fn Patch.may_be_visible(self) -> Bool { @center.z > -@reach }
+
+pub fn Patch.may_reach_far_side(self) -> Bool { @center.z < @reach }
 
 pub fn Patch.may_touch(self, other: Patch) -> Bool {
   @latitudes().overlaps(other.latitudes())
