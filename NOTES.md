@@ -1,10 +1,7 @@
 # Notes
 
-## Open questions about the spec
-- **Should photon noise follow the flicker?** Its ticket sizes it by the flux that the exposure would have without any noise, which includes the flicker. But then turning the flicker on would change the noise's share, which rule 9 forbids, and the ticket doesn't name that rule. So the rule is kept, and the flicker is left out of that light. It only matters where there are both. The photon part of the standard deviation then differs from the ticket's by about half of the flicker: 0.004% for a Sun-like star, but at the peak and the trough of the largest pulsation it's 18% smaller and 41% larger. To follow the flicker, rule 9 would have to except the noise's share.
-
 ## Rules that must always hold
-1. A patch hidden by two planets is darkened only once. So is one that lies in two spots, or in a spot behind a planet.
+1. A patch is darkened exactly once, whichever spots and planets cover it, however thin it is and however their orbits are written.
 2. A planet behind the star hides nothing.
 3. Changing the observing schedule never changes the star's history, or what an exposure that both schedules have measures.
 4. A crossing counts as observed if an exposure overlaps it, and only then.
@@ -34,7 +31,8 @@
 - A share of the flicker names its kind and its position in the setup. The older kinds of cause keep their numbers.
 - Noise is Gaussian, and depends on the two seeds and the exposure's start and end. Two exposures with the same times get the same draw. Noise can take a flux below zero.
 - The noise's standard deviation is sqrt(noise² + photon_noise² × light), and all of it is one share. The light is the flux that the exposure would have without noise or flicker, the neighbor's light included. If the arithmetic leaves a dark star's light below zero, it counts as zero. Both noises are from 0 to 1,000, and they only size the draw.
-- A share that comes to exactly 0 is left out, even if it's an observed crossing's. No other is, so that the faintest true cause is kept. So the arithmetic can leave a share, of 3e-10 at most in trials, to a planet that's wholly behind another or over a black spot. It can also leave the flicker a share, within its thousandth of the amplitude, when the star is all dark and no one planet covers it. Go by a share's size, and not by whether it's there.
+- A share that comes to exactly 0 is left out, even if it's an observed crossing's. No other is, so that the faintest true cause is kept. So the arithmetic can leave a share, of 7e-10 at most in trials, to a planet that's wholly behind another or over a black spot. It can also leave the flicker a share, within its thousandth of the amplitude, when the star is all dark and no one planet covers it. Go by a share's size, and not by whether it's there.
 - A planet under 0.001 of its star's radius is refused, and so is limb darkening with a negative linear term.
 - No amplitude may be negative. The granulations' may add up to 0.02 and the pulsations' to 0.5, and a refusal names the entry that takes the sum over. Decimals that add up to just the limit are accepted, even if rounding takes their sum past it. A timescale, or a pulsation's period, is from 0.0001 to 10,000 days.
+- A refusal shows a number that the caller gave exactly. A limit or a sum that's worked out from the input is shown without rounding dust, but is never rounded so far that what's refused seems allowed.
 - Ranges that come from the arithmetic and not from physics: times are within 10 million days of zero, an exposure lasts at least 1e-9 days, eccentricity is at most 0.99, and the equator may lap the poles at most 1,000 times in a spot's life.

@@ -57,6 +57,7 @@ out/starspot.h describes every field. Times are in days, angles in degrees, and 
 
 - **Samples** are averages over their exposures. The flux is 1 for the unspotted star plus its neighbor.
 - **The truth** lists the spots, flares and crossings from the first exposure to the last, gaps included. For each sample it has a *share* for each event that changed it, one for each granulation and pulsation, by its position in the setup, and one for the noise. The flux is 1 plus its shares.
+- **A patch is darkened once,** whichever spots and planets cover it. Where planets overlap, the nearest is charged. Where two are equally near, to within rounding, either may be charged for the patch, and which one may change from sample to sample.
 - **Bad input** comes back as a `Problem`, such as `planets[1].orbit.eccentricity` `must be from 0 to 0.99, but is 1.5`. Free it with `starspot_drop_Problem`. The ranges are in model/checks.stet.
 - **Threads** may share a system. A schedule can be cut into pieces, and gives the same samples to the bit.
 
@@ -89,10 +90,12 @@ An exposure has two noises, and each is 0 if you leave it out. `noise` is a stan
 starspot_Exposure exposure = {.time = {0.99, 1.01}, .noise = 1e-4, .photon_noise = 1e-3};
 ```
 
-Together they make one share, whose standard deviation is `sqrt(noise² + photon_noise² × light)`. So it grows in a flare and shrinks in an eclipse. The light is the flux that the exposure would have without noise or flicker, the neighbor's light included. The flicker is left out so that turning it on changes no other share (see the open question in NOTES.md).
+Together they make one share, whose standard deviation is `sqrt(noise² + photon_noise² × light)`. So it grows in a flare and shrinks in an eclipse. The light is the flux that the exposure would have without noise or flicker, the neighbor's light included. The flicker is left out so that turning it on changes no other share. That costs little on most stars, since the photon part of the standard deviation is off by about half of the flicker, or 0.004% for a Sun-like star. But with the largest pulsation, it's 18% too small at the peak and 41% too large at the trough.
+
+Two exposures with the same times get the same draw, even if their noises differ. So **each camera needs a call with its own noise seed.**
 
 ## Time and memory
-On one core, a star with ten spots and a hot Jupiter takes about 0.5 s for a month of two-minute exposures, and 12 s for four years of half-hour ones. A million exposures take 30 s and 300 MB. Overlapping spots cost the most, and a thousand at once take 0.2 s an exposure. Two granulations and five pulsations add about 10% to that star's time, and 170 bytes to each exposure. They double the time of a star with one spot.
+On one core, a star with ten spots and a hot Jupiter takes about 0.5 s for a month of two-minute exposures, and 12 s for four years of half-hour ones. A million exposures take 30 s and 300 MB. Placing the spots from a star's truth takes no longer than drawing them at random, in whatever order they're listed. Overlapping spots cost the most, and a thousand at once take 0.2 s an exposure. Two granulations and five pulsations add about 10% to that star's time, and 170 bytes to each exposure. They double the time of a star with one spot.
 
 The truth grows with the time that the schedule spans, so don't mix Julian dates with days from zero. Running out of memory aborts the process, unless you call inside `starspot_TRY` with a heap limit (see out/starspot_rt.h).
 
@@ -107,10 +110,10 @@ These hold for every call that returns. That no call panics is only tested.
 - **Every exposure gets a sample, whose flux is exactly 1 plus the sum of its shares.** Each share names the noise, the flicker, or an event in the truth that overlaps the exposure. The size of each share, and that it goes to the right event, granulation or pulsation, are only tested.
 - **A planet whose position is behind the star has no silhouette,** hides no light at that instant and shields nothing from another planet. Working out the position is only tested, and so is that such a planet hides no flare.
 - **Two steps of darkening a patch only once are proved,** but the whole rule isn't.
-  - Where several planets hide a point at an instant, exactly one of them counts as the nearest.
+  - Where several planets hide a point at an instant, exactly one of them counts as the nearest, so long as they go by the same distances. It doesn't matter how those were rounded.
   - Light is added up along rings. On each ring, a planet is charged once for the arc that it covers, less the nearer planets' arcs. The same goes for a spot and the spots before it.
-  - The rest is only tested: which bodies are looked at, where their arcs are, adding up the rings, and that the oldest spot is the one charged.
-  - The rule isn't proved for a spot behind a planet, and **has a known bug there:** where their edges barely overlap, the patch can be darkened twice. In two-minute exposures, trials found a flux too low by 2 parts per million for a planet of radius 0.1 and a 10-degree spot, and by 190 for a body of radius 1 and a 30-degree spot. See REVIEWS.md.
+  - The rest is only tested: which bodies are looked at, where their arcs are, adding up the rings, that the planets all go by the same distances and that those are the true ones, and that the oldest spot is the one charged.
+  - For a spot behind a planet, the rule is only tested.
 - **A setup is accepted exactly when all of it is within the ranges** in model/possible.stet, and a schedule exactly when each exposure's times, length, noise and photon noise are in range. No planet is accepted whose orbit is open, has no period or runs into the star, and no star that has no period or whose spots are brighter than it is. The field and the reason that a refusal gives are only tested.
 
 The main claims are in starspot.stet, proofs/schedules.stet and model/layers.stet. `stet prove --list-claims` lists them all.
@@ -119,7 +122,10 @@ The main claims are in starspot.stet, proofs/schedules.stet and model/layers.ste
 The prover can't follow a logarithm, a cube root or a sine. So the proofs about the history rest on checks that are made on every call, and that would panic rather than lose an event: no wait between random events is negative, no random flare is noticeably wider than the brightest could be, and the times, periods and lifetimes that are worked with are within bounds. Indexes and sums are checked at run time too.
 
 ## What's only tested
-- The brightness itself, against closed forms and against a plain picture of the system that shares none of the geometry. The picture checks each cause's share, and a scan of it checks the crossings' times. The integrals are numerical. Tests hold these to 1 part per million: a transit or an eclipse of an unspotted star by a body of any size, a flare that goes behind a planet or the star's edge, and some long exposures. They hold crowds of large spots to 10. A transit of a spotted star can be further off, by the bug above.
+- The brightness itself, against closed forms and against a plain picture of the system that shares none of the geometry. The picture checks each cause's share, and a scan of it checks the crossings' times. The integrals are numerical. Tests hold these to 1 part per million: a transit or an eclipse of an unspotted star by a body of any size, a flare that goes behind a planet or the star's edge, and some long exposures. At an instant, they hold each one's charge to half a part per million where the edges of spots, planets and the star graze, and the same for the total of a crowd of large spots.
+- That planets at the same distance hide the same light however their orbits are written, and take at most three times as long as when they're written alike.
+- That a long list of placed spots is quick, in any order and with lives of any length.
+- That a refusal's limit or sum is what the caller's decimals make.
 - That a share of the flicker is its value times the light that's left at each instant, and is the mean of its pieces' shares to a thousandth of the amplitude.
 - That photon noise only sizes the draw, follows the light, and leaves the flux a number when the star is all dark.
 - That one long exposure takes about as much work as the same time in pieces, and that two granulations and five pulsations at most triple the time of a spotted star with a hot Jupiter.
@@ -127,4 +133,4 @@ The prover can't follow a logarithm, a cube root or a sine. So the proofs about 
 - That four C threads can share a system.
 - That systems at the ends of the ranges don't panic.
 
-The Stet tests are beside each module and in tests/. test/hosts.sh builds and runs the C programs in hosts/c/.
+The Stet tests are beside each module and in tests/. test/hosts.sh and test/replay.sh build and run the C programs in hosts/c/.

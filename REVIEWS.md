@@ -23,7 +23,7 @@ An ordinary star has it too. Take limb darkening 0.4 and 0.26, contrast 0.3, a 2
 
 ### For the owner to decide
 README.md or NOTES.md names each of these, so they aren't counted as bugs.
-- **Photon noise doesn't follow the flicker,** though its ticket says that it follows the whole flux. This is the open question in NOTES.md. With a pulsation of amplitude 0.5 and period 10, the light is 1.5 at the peak and 0.5 at the trough. The ticket's ratios there are 1.2247 and 0.7071, and the library's are both 1. A search that weights samples by their flux will weight such a star's wrongly.
+- **Photon noise doesn't follow the flicker,** though its ticket says that it follows the whole flux. With a pulsation of amplitude 0.5 and period 10, the light is 1.5 at the peak and 0.5 at the trough. The ticket's ratios there are 1.2247 and 0.7071, and the library's are both 1. A search that weights samples by their flux will weight such a star's wrongly.
 - **Two exposures with the same times get the same draw,** even with different noises. With noise 0.001 on one and photon noise 0.002 on the other, the second's share is exactly twice the first's. So two cameras in one schedule have the same noise, and averaging them gains nothing. Each needs a call with its own noise seed.
 - **An orbit whose inclination is left out in C is face-on.** It's accepted, and the planet never crosses, so a search that misses it gets no hint of why.
 - **One stray time can exhaust memory.** Two exposures, on days 0 and 2,459,000, of a star with ten spots and two flares a day, list 6 million events and take 6 s and 470 MB. That grows with the rate of flares, and running out aborts the process. With 100 flares a day, `starspot_TRY` and a heap limit did stop the call cleanly.
