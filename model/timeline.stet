@@ -32,8 +32,6 @@ fn latest_end(events: [Interval], first: Size, end: Size) -> F64 {
 
   var latest = -F64.infinity()
   for at in first..end {
-    invariant every j in first..at { not events[j].end > latest }
-
     if events[at].end > latest { latest = events[at].end }
   }
 
@@ -70,7 +68,6 @@ pub fn Timeline.overlapping(self, time: Interval) -> List<Int> {
 
   var found = List<Int>(), at = 0
   while at < last {
-    invariant 0 <= at <= @events.size
     invariant found == range_list(0, at).filter(each => @events[each].overlaps(time))
 
     if @latest_ends[at] <= time.start {

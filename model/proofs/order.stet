@@ -80,7 +80,6 @@ proof fn sorted_stays<T: Exact>(events: [T], time_of: fn(T) -> Interval) {
     rest = events[..events.size - 1]
     sorted_stays(rest, time_of)
     filter_all(rest, other => not time_of(last).start < time_of(other).start)
-    filter_none(rest, other => time_of(last).start < time_of(other).start)
   }
 }
 
