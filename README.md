@@ -95,7 +95,7 @@ Together they make one share, whose standard deviation is `sqrt(noise² + photon
 Two exposures with the same times get the same draw, even if their noises differ. So **each camera needs a call with its own noise seed.**
 
 ## Time and memory
-On one core, a star with ten spots and a hot Jupiter takes about 0.5 s for a month of two-minute exposures, and 12 s for four years of half-hour ones. A million exposures take 30 s and 300 MB. Placing the spots from a star's truth takes no longer than drawing them at random, in whatever order they're listed. Overlapping spots cost the most, and a thousand at once take 0.2 s an exposure. Two granulations and five pulsations add about 10% to that star's time, and 170 bytes to each exposure. They double the time of a star with one spot.
+On one core, a star with ten spots and a hot Jupiter takes about 0.5 s for a month of two-minute exposures, and 12 s for four years of half-hour ones. A million exposures take 30 s and 300 MB. Placing the spots from a star's truth takes about as long as drawing them at random, or less, in whatever order they're listed. Overlapping spots cost the most, and a thousand at once take 0.2 s an exposure. Two granulations and five pulsations add about 10% to that star's time, and 170 bytes to each exposure. They double the time of a star with one spot.
 
 The truth grows with the time that the schedule spans, so don't mix Julian dates with days from zero. Running out of memory aborts the process, unless you call inside `starspot_TRY` with a heap limit (see out/starspot_rt.h).
 
