@@ -57,7 +57,7 @@ out/starspot.h describes every field. Times are in days, angles in degrees, and 
 
 - **Samples** are averages over their exposures. The flux is 1 for the unspotted star plus its neighbor.
 - **The truth** lists the spots, flares and crossings from the first exposure to the last, gaps included. For each sample it has a *share* for each event that changed it, one for each granulation and pulsation, by its position in the setup, and one for the noise. The flux is 1 plus its shares.
-- **A patch is darkened once,** whichever spots and planets cover it. Where planets overlap, the nearest is charged. Where two are equally near, to within rounding, either may be charged for the patch, and which one may change from sample to sample.
+- **A patch is darkened once,** whichever spots and planets cover it. Where spots overlap, the oldest is charged, and where planets do, the nearest is. Where two planets are equally near, to within rounding, either may be charged for the patch, and which one may change from sample to sample.
 - **Bad input** comes back as a `Problem`, such as `planets[1].orbit.eccentricity` `must be from 0 to 0.99, but is 1.5`. Free it with `starspot_drop_Problem`. The ranges are in model/checks.stet.
 - **Threads** may share a system. A schedule can be cut into pieces, and gives the same samples to the bit.
 

@@ -161,7 +161,7 @@ fn shares_among(setup: Setup, events: History, exposure: Exposure, noise_seed: u
 }
 
 // Returns the light that sizes the photon noise. The flicker is left out because turning it on may
-// change no other share, and that includes the noise's. See rule 9 in NOTES.md.
+// change no other share, and that includes the noise's. See rule 8 in NOTES.md.
 fn light_without_flicker(shares: [Share]) -> F64 {
   1.0 + shares.sum(share => if share.cause.is_flicker() { 0.0 } else { share.change })
 }
