@@ -2,6 +2,7 @@ import ./model/chance { Range }
 import ./model/face { Star }
 import ./model/flares { FlareActivity }
 import ./model/granulation { Granulation }
+import ./model/helpers { even_limb, even_star }
 import ./model/limb { LimbDarkening }
 import ./model/neighbor { Companion, Neighbor }
 import ./model/orbit { Orbit, Planet }
@@ -9,11 +10,8 @@ import ./model/pulsation { Pulsation }
 import ./model/rotation { Rotation }
 import ./model/spots { SpotActivity }
 
-const even = Star {
-  limb: LimbDarkening { linear: 0.0, quadratic: 0.0 },
-  rotation: Rotation { period: 10.0 },
-  spot_contrast: 0.25,
-}
+// Its spots keep a quarter of their light.
+const gray_spotted = Star { ..even_star, spot_contrast: 0.25 }
 
 // It hides 1% of an evenly lit star, for 0.07 days on each side of days 1, 5, 9 and so on.
 const jupiter = Planet {
@@ -21,7 +19,7 @@ const jupiter = Planet {
   orbit: Orbit { period: 4.0, transit_time: 1.0, semi_major_axis: 10.0 },
 }
 
-const plain = Setup { star: even, planets: [jupiter] }
+const plain = Setup { star: gray_spotted, planets: [jupiter] }
 
 fn exposure(start: F64, end: F64) -> Exposure { Exposure { time: Interval { start, end } } }
 
@@ -75,7 +73,7 @@ test "where spots overlap, the oldest is charged, whichever peaks first or is pl
   older = Spot { ..steady_spot, peak_time: 1.0001, radius: 5.0 }
   younger = Spot { ..steady_spot, life: Interval { start: -9e5, end: 2e5 } }
   placed_spots = if each(true, false) { [older, younger] } else { [younger, older] }
-  seen = System(Setup { star: even, placed_spots }).observe([around(1.0)])
+  seen = System(Setup { star: gray_spotted, placed_spots }).observe([around(1.0)])
   (inner, outer) = (5.0.to_radians().sin().powi(2), 10.0.to_radians().sin().powi(2))
 
   expect seen.truth.spots == [older, younger]
@@ -86,7 +84,7 @@ test "where spots overlap, the oldest is charged, whichever peaks first or is pl
 
 test "a spot whose whole life is inside an exposure still dims it" {
   brief = Spot { ..steady_spot, life: Interval { start: 0.9999, end: 1.0003 }, radius: 1.0 }
-  seen = System(Setup { star: even, placed_spots: [brief] }).observe([exposure(0.0, 2.0)])
+  seen = System(Setup { star: gray_spotted, placed_spots: [brief] }).observe([exposure(0.0, 2.0)])
   expect (1.0 - seen.samples[0].flux).is_near(
     0.75 * 1.0.to_radians().sin().powi(2) * 0.0002 / 2.0,
     1e-11,
@@ -108,7 +106,7 @@ test "a spot that vanishes in an instant during a total eclipse is darkened only
     orbit: Orbit { period: 1.0, transit_time: date, semi_major_axis: 1e6 },
   }
 
-  seen = System(Setup { star: even, placed_spots: [fleeting], planets: [giant] })
+  seen = System(Setup { star: gray_spotted, placed_spots: [fleeting], planets: [giant] })
     .observe([exposure(date, date + 4e-9)])
   expect seen.samples[0].flux.is_near(0.0, 1e-7)
 }
@@ -130,7 +128,7 @@ test "a flare brightens the exposures that it overlaps" {
 }
 
 test "a flare is above half its height for 0.913 widths" {
-  star = Star { ..even, rotation: Rotation { period: 1e7 } }
+  star = Star { ..gray_spotted, rotation: Rotation { period: 1e7 } }
   flare = Flare { ..brief_flare, peak_time: 0.0, width: 1.0, amplitude: 1.0 }
   schedule = [-0.272, -0.27, 0.641, 0.643].map(day => exposure(day - 1e-6, day + 1e-6))
   seen = System(Setup { star, placed_flares: [flare] }).observe(schedule)
@@ -152,7 +150,8 @@ test "a flare doesn't shine through a planet" {
 test "a planet hides nothing of a flare that it's beside or behind" {
   flare = each(flash(1.0, 7.0), flash(3.0, 0.0))
   schedule = [around(flare.peak_time)]
-  alone = System(Setup { star: even, placed_flares: [flare] }).observe(schedule).truth.shares[0]
+  alone =
+    System(Setup { star: gray_spotted, placed_flares: [flare] }).observe(schedule).truth.shares[0]
   shares = System(Setup { ..plain, placed_flares: [flare] }).observe(schedule).truth.shares[0]
 
   share = shares.first_where(share => share.cause is :flare(0)) else panic("the flare is seen")
@@ -169,15 +168,15 @@ test "a neighbor's light makes every dip and flare shallower" {
 
 const companion = Companion {
   brightness: 0.002,
-  limb: even.limb,
+  limb: even_limb,
   body: Planet { ..jupiter, radius: 0.5 },
 }
 
 const binary = Neighbor { brightness: 0.04, companion }
 
 test "a faint eclipsing binary looks like a planet, but for its secondary eclipse" {
-  seen =
-    System(Setup { star: even, neighbor: binary }).observe([around(1.0), around(2.0), around(3.0)])
+  seen = System(Setup { star: gray_spotted, neighbor: binary })
+    .observe([around(1.0), around(2.0), around(3.0)])
   expect seen.samples[0].flux.is_near(1.0 - 0.25 * 0.04 / 1.042, 1e-10)
   expect seen.samples[1].flux == 1.0
   expect seen.samples[2].flux.is_near(1.0 - 0.002 / 1.042, 1e-10)
@@ -208,25 +207,26 @@ test "an eclipse goes by the limb darkening of the star that's eclipsed" {
     },
   }
 
-  seen = System(Setup { star: even, neighbor }).observe([exposure(time - 1e-6, time + 1e-6)])
+  seen =
+    System(Setup { star: gray_spotted, neighbor }).observe([exposure(time - 1e-6, time + 1e-6)])
   expect seen.samples[0].flux.is_near(1.0 - lost / 1.042, 1e-10)
 }
 
 test "the neighbor's eclipse hides nothing of the star's flare" {
-  setup = Setup { star: even, placed_flares: [flash(1.0, 0.0)], neighbor: binary }
+  setup = Setup { star: gray_spotted, placed_flares: [flash(1.0, 0.0)], neighbor: binary }
   seen = System(setup).observe([around(1.0)])
   expect seen.truth.shares[0].map(share => share.cause) == [:crossing(0), :flare(0)]
 }
 
 test "a neighbor's planet has no secondary eclipse" {
   neighbor = Neighbor { ..binary, companion: Companion { ..companion, brightness: 0.0 } }
-  seen = System(Setup { star: even, neighbor }).observe([around(3.0)])
+  seen = System(Setup { star: gray_spotted, neighbor }).observe([around(3.0)])
   expect seen.samples[0].flux == 1.0 and seen.truth.crossings.is_empty()
 }
 
 test "no cause is too faint for the truth" {
   neighbor = Neighbor { brightness: 1e-20, companion: Companion { ..companion, brightness: 0.0 } }
-  shares = System(Setup { star: even, neighbor }).observe([around(1.0)]).truth.shares[0]
+  shares = System(Setup { star: gray_spotted, neighbor }).observe([around(1.0)]).truth.shares[0]
   expect shares.size == 1 and shares[0].change.is_near(-0.25e-20, 1e-28)
 }
 
@@ -290,15 +290,15 @@ test "an impossible planet is refused by name" {
 
 test "an impossible star is refused by name" {
   (star, field) = each(
-    (Star { ..even, rotation: Rotation { period: 0.0 } }, "rotation.period"),
-    (Star { ..even, rotation: Rotation { period: F64.nan() } }, "rotation.period"),
+    (Star { ..gray_spotted, rotation: Rotation { period: 0.0 } }, "rotation.period"),
+    (Star { ..gray_spotted, rotation: Rotation { period: F64.nan() } }, "rotation.period"),
     (
-      Star { ..even, rotation: Rotation { period: 1.0, inclination: 181.0 } },
+      Star { ..gray_spotted, rotation: Rotation { period: 1.0, inclination: 181.0 } },
       "rotation.inclination",
     ),
-    (Star { ..even, rotation: Rotation { period: 1.0, shear: 1.1 } }, "rotation.shear"),
-    (Star { ..even, spot_contrast: -0.1 }, "spot_contrast"),
-    (Star { ..even, spot_contrast: 1.1 }, "spot_contrast"),
+    (Star { ..gray_spotted, rotation: Rotation { period: 1.0, shear: 1.1 } }, "rotation.shear"),
+    (Star { ..gray_spotted, spot_contrast: -0.1 }, "spot_contrast"),
+    (Star { ..gray_spotted, spot_contrast: 1.1 }, "spot_contrast"),
   )
 
   expect refusal(Setup { star }) == "star.{field}"
@@ -311,12 +311,12 @@ test "the disk has to dim toward its edge, and no further than black" {
     (0.7, 0.4, "star.limb.quadratic"),
     (0.9, 0.1, "nothing"),
   )
-  expect refusal(Setup { star: Star { ..even, limb: LimbDarkening { linear, quadratic } } })
+  expect refusal(Setup { star: Star { ..gray_spotted, limb: LimbDarkening { linear, quadratic } } })
     == field
 }
 
 fn with_limb(linear: F64, quadratic: F64) -> Setup {
-  Setup { star: Star { ..even, limb: LimbDarkening { linear, quadratic } } }
+  Setup { star: Star { ..gray_spotted, limb: LimbDarkening { linear, quadratic } } }
 }
 
 test "a limit that's worked out from the input is written without rounding dust" {
@@ -365,7 +365,7 @@ test "impossible spot activity is refused by name" {
 }
 
 test "a spot that shear would wind up without end is refused" {
-  star = Star { ..even, rotation: Rotation { period: 10.0, shear: -0.2 } }
+  star = Star { ..gray_spotted, rotation: Rotation { period: 10.0, shear: -0.2 } }
   expect refusal(Setup { star, placed_spots: [steady_spot] }) == "placed_spots[0].life"
   expect refusal(Setup { star, spot_activity: SpotActivity { ..spotty, lifetime: 1e5 } })
     == "spot_activity.lifetime"

@@ -1,13 +1,9 @@
 import math { pi }
 import random { Rng }
-import ./chance { Range }
+import ./helpers { between, by_ratio, disk, even_limb, even_star, sunlike_limb }
 import ./plain {
   Place, Round, area_within, brightness_at, light_under, outline_at_peak, sum_over_disk,
 }
-
-const even = LimbDarkening { linear: 0.0, quadratic: 0.0 }
-const sunlike = LimbDarkening { linear: 0.4, quadratic: 0.26 }
-const rigid = Star { limb: even, rotation: Rotation { period: 10.0 } }
 
 // It's at its peak at time 0, and 20 days old.
 fn spot_at(latitude: F64, longitude: F64, radius: F64) -> Spot {
@@ -22,30 +18,36 @@ fn total_loss(star: Star, spots: [Spot], time: F64) -> F64 {
 test "a round spot takes its foreshortened area" {
   (latitude, longitude, radius) = (each(0.0, -35.0), each(0.0, 50.0), each(0.1, 5.0, 25.0))
   mu = latitude.to_radians().cos() * longitude.to_radians().cos()
-  loss =
-    total_loss(Star { ..rigid, spot_contrast: 0.3 }, [spot_at(latitude, longitude, radius)], 0.0)
+  loss = total_loss(
+    Star { ..even_star, spot_contrast: 0.3 },
+    [spot_at(latitude, longitude, radius)],
+    0.0,
+  )
   expect loss.is_near(0.7 * radius.to_radians().sin().powi(2) * mu, 1e-10)
 }
 
 test "a spot on the far side takes nothing, and comes round again smaller" {
   spots = [spot_at(0.0, 0.0, 1.0)]
-  expect total_loss(rigid, spots, 5.0) == 0.0
-  expect (total_loss(rigid, spots, 10.0) / total_loss(rigid, spots, 0.0)).is_near(0.75, 1e-4)
+  expect total_loss(even_star, spots, 5.0) == 0.0
+  expect (total_loss(even_star, spots, 10.0) / total_loss(even_star, spots, 0.0)).is_near(
+    0.75,
+    1e-4,
+  )
 }
 
 test "a spot may cover a pole, or half the star" {
-  pole_on = Star { ..rigid, rotation: Rotation { period: 10.0, inclination: 0.0, shear: 0.2 } }
+  pole_on = Star { ..even_star, rotation: Rotation { period: 10.0, inclination: 0.0, shear: 0.2 } }
   expect total_loss(pole_on, [spot_at(90.0, 0.0, 30.0)], 0.0).is_near(0.25, 1e-9)
-  expect total_loss(rigid, [spot_at(0.0, 0.0, 90.0)], 0.0).is_near(1.0, 1e-8)
-  expect total_loss(rigid, [spot_at(0.0, 90.0, 90.0)], 0.0).is_near(0.5, 1e-8)
+  expect total_loss(even_star, [spot_at(0.0, 0.0, 90.0)], 0.0).is_near(1.0, 1e-8)
+  expect total_loss(even_star, [spot_at(0.0, 90.0, 90.0)], 0.0).is_near(0.5, 1e-8)
 }
 
 test "a patch in two spots is darkened only once" {
   (large, small) = (spot_at(20.0, 170.0, 20.0), spot_at(25.0, -175.0, 3.0))
-  alone = total_loss(rigid, [large], 5.0)
+  alone = total_loss(even_star, [large], 5.0)
   expect alone > 0.05
-  expect total_loss(rigid, [large, small, large], 5.0).is_near(alone, 1e-9)
-  expect total_loss(rigid, [small, large], 5.0).is_near(alone, 1e-9)
+  expect total_loss(even_star, [large, small, large], 5.0).is_near(alone, 1e-9)
+  expect total_loss(even_star, [small, large], 5.0).is_near(alone, 1e-9)
 }
 
 test "shear stretches a spot without changing its area" {
@@ -54,11 +56,11 @@ test "shear stretches a spot without changing its area" {
 
   // From above the pole, sliding along the latitudes can't be seen.
   from_above =
-    total_loss(Star { ..rigid, rotation: Rotation { ..sheared, inclination: 0.0 } }, spots, 0.0)
+    total_loss(Star { ..even_star, rotation: Rotation { ..sheared, inclination: 0.0 } }, spots, 0.0)
   expect from_above.is_near(15.0.to_radians().sin().powi(2) * 40.0.to_radians().sin(), 1e-8)
 
   // From the side, it's been wound into a belt, which looks the same half a turn later.
-  side = Star { ..rigid, rotation: sheared }
+  side = Star { ..even_star, rotation: sheared }
   half_turn = pi / sheared.rate(40.0.to_radians())
   expect (total_loss(side, spots, half_turn) / total_loss(side, spots, 0.0)).is_near(1.0, 0.1)
 }
@@ -78,7 +80,8 @@ test "a spot that's wound up as far as is allowed takes what an even belt would"
   }
 
   // The margin is for the ends of the spiral, which aren't spread evenly.
-  expect total_loss(Star { ..rigid, rotation }, [spot_at(40.0, 0.0, 15.0)], 0.0).is_near(belt, 5e-6)
+  expect total_loss(Star { ..even_star, rotation }, [spot_at(40.0, 0.0, 15.0)], 0.0)
+    .is_near(belt, 5e-6)
 }
 
 type Tens = Int where -9 <= it <= 9
@@ -92,7 +95,7 @@ fn spots_at(places: Places) -> List<Spot> {
 
 fn star_with(tilt: Tens, shear: Tens) -> Star {
   rotation = Rotation { period: 10.0, inclination: F64(tilt + 9) * 10.0, shear: F64(shear) / 10.0 }
-  Star { limb: sunlike, rotation, spot_contrast: 0.25 }
+  Star { limb: sunlike_limb, rotation, spot_contrast: 0.25 }
 }
 
 test "spots take what a plain picture says" (places: Places, tilt: Tens, shear: Tens, day: Tens) {
@@ -117,12 +120,10 @@ test "a sliver that sticks out from a large spot is found" {
   expect total_loss(star, spots, 1.0).is_near(total_loss(star, spots.reversed(), 1.0), 1e-6)
 }
 
-fn disk(x: F64, y: F64, radius: F64) -> Silhouette { Silhouette { x, y, radius } }
-
 test "a planet inside a spot hides only the light that the spot has left" {
   contrast = each(0.0, 0.3)
   face = Face(
-    Star { ..rigid, spot_contrast: contrast },
+    Star { ..even_star, spot_contrast: contrast },
     [spot_at(0.0, 0.0, 30.0), spot_at(5.0, 5.0, 6.0)],
     0.0,
   )
@@ -135,12 +136,12 @@ test "a planet inside a spot hides only the light that the spot has left" {
 }
 
 test "a spot that's wholly behind a planet is darkened only once" {
-  face = Face(rigid, [spot_at(0.0, 0.0, 3.0)], 0.0)
+  face = Face(even_star, [spot_at(0.0, 0.0, 3.0)], 0.0)
   expect (face.spot_loss(0) + face.hidden_light(disk(0.02, 0.0, 0.1), [])).is_near(0.01, 1e-9)
 }
 
 test "a spot on the far side makes no difference to a planet" {
-  face = Face(rigid, [spot_at(0.0, 120.0, 29.0)], 0.0)
+  face = Face(even_star, [spot_at(0.0, 120.0, 29.0)], 0.0)
   expect face.hidden_light(disk(0.85, 0.0, 0.1), []).is_near(0.01, 1e-9)
 }
 
@@ -182,12 +183,6 @@ test "spots that are wound around a pole take what a plain picture says" {
   (star, spots) = (star_with(-9, -8), spots_at([(3, 9, 0), (1, -5, 4), (4, -7, 7)]))
   left = sum_over_disk(0.0, 0.0, 1.0, 1_000_000, (x, y) => brightness_at(star, spots, 2.5, x, y))
   expect total_loss(star, spots, 2.5).is_near(1.0 - left, 2e-5)
-}
-
-fn between(edit rng: Rng, low: F64, high: F64) -> F64 { Range { low, high }.draw_evenly(edit rng) }
-
-fn by_ratio(edit rng: Rng, low: F64, high: F64) -> F64 {
-  Range { low, high }.draw_by_ratio(edit rng)
 }
 
 // Returns spots and then bodies whose edges all pass close to one point, which may be close to the
@@ -237,10 +232,11 @@ fn expect_each_patch_to_be_charged_once(inclination: F64, shapes: [Round]) {
     }
   }
 
-  face = Face(Star { limb: sunlike, rotation: Rotation { period: 10.0, inclination } }, spots, 0.0)
+  face =
+    Face(Star { limb: sunlike_limb, rotation: Rotation { period: 10.0, inclination } }, spots, 0.0)
   charged = List.filled_by(spots.size, at => face.spot_loss(at))
     + List.filled_by(bodies.size, at => face.hidden_light(bodies[at], bodies[..at]))
-  for at, light in light_under(sunlike, shapes) { expect charged[at].is_near(light, 5e-7) }
+  for at, light in light_under(sunlike_limb, shapes) { expect charged[at].is_near(light, 5e-7) }
 }
 
 test "each patch is charged once, however thin it is and wherever it lies" (seed: u64) {
@@ -265,7 +261,7 @@ test "a body that grazes a sheared spot isn't charged for what the spot has take
     shear: between(edit rng, -1.0, 1.0),
   }
 
-  star = Star { limb: even, rotation }
+  star = Star { limb: even_limb, rotation }
   spot = spot_at(latitude, between(edit rng, -120.0, 120.0), 30.0)
   outline = outline_at_peak(star, spot)
   face = Face(star, [spot], 0.0)

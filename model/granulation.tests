@@ -1,5 +1,7 @@
 // The margins are the 3% and 0.03 that NOTES.md allows, which are over four standard errors.
 
+import ./helpers { mean_product }
+
 const count = 20_000
 
 fn mean_of(timescale: F64, seed: u64, position: Size, start: F64, end: F64) -> F64 {
@@ -20,10 +22,6 @@ fn series(seed: u64, position: Size) -> List<F64> {
     count,
     at => mean_of(1.0 / 192.0, seed, position, F64(at) / 64.0, F64(at + 1) / 64.0),
   )
-}
-
-fn mean_product(a: [F64], b: [F64]) -> F64 {
-  List.filled_by(a.size, at => a[at] * b[at]).sum() / F64(a.size)
 }
 
 fn correlation(a: [F64], b: [F64]) -> F64 {

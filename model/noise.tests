@@ -1,3 +1,4 @@
+import ./helpers { mean_product }
 import ./interval { Interval }
 
 fn series(star_seed: u64, noise_seed: u64) -> List<F64> {
@@ -5,10 +6,6 @@ fn series(star_seed: u64, noise_seed: u64) -> List<F64> {
     time = Interval { start: F64(at), end: F64(at + 1) }
     noise_of(Exposure { time, noise: 2.0 }, 1.0, star_seed, noise_seed)
   })
-}
-
-fn mean_product(a: [F64], b: [F64]) -> F64 {
-  List.filled_by(a.size, at => a[at] * b[at]).sum() / F64(a.size)
 }
 
 // Each margin is some four standard errors.

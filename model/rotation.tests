@@ -1,9 +1,6 @@
 import ./calculus { integrate }
+import ./helpers { sunlike_limb, tilted }
 import ./ring { uncovered }
-
-const sunlike = LimbDarkening { linear: 0.4, quadratic: 0.26 }
-
-fn tilted(inclination: F64) -> Tilt { Rotation { period: 1.0, inclination }.tilt() }
 
 test "the poles lag behind the equator" {
   rotation = Rotation { period: 25.0, shear: 0.2 }
@@ -21,10 +18,10 @@ test "an arc's light is the sum of its points'" {
   longitudes = Interval { start: -0.3, end: 1.2 }
   expected = integrate(longitudes, 1e-14, longitude => {
     mu = parallel.point(longitude).z
-    mu * sunlike.brightness(mu) * 0.4.cos()
+    mu * sunlike_limb.brightness(mu) * 0.4.cos()
   })
 
-  expect parallel.light(sunlike, longitudes).is_near(expected, 1e-14)
+  expect parallel.light(sunlike_limb, longitudes).is_near(expected, 1e-14)
 }
 
 test "the near side of all the parallels gives all of the light" {
@@ -32,7 +29,7 @@ test "the near side of all the parallels gives all of the light" {
   total = integrate(Interval { start: -pi / 2.0, end: pi / 2.0 }, 1e-11, latitude => {
     parallel = tilt.parallel(latitude)
     near_side = uncovered(Arc { middle: 0.0, half_width: pi }, [parallel.far_side()])
-    near_side.sum(part => parallel.light(sunlike, part))
+    near_side.sum(part => parallel.light(sunlike_limb, part))
   })
 
   expect total.is_near(1.0, 1e-9)

@@ -1,8 +1,4 @@
-import ./rotation { Rotation }
-
-fn tilted(inclination: F64) -> Tilt { Rotation { period: 1.0, inclination }.tilt() }
-
-fn disk(x: F64, y: F64, radius: F64) -> Silhouette { Silhouette { x, y, radius } }
+import ./helpers { disk, tilted }
 
 type Tenths = Int where -9 <= it <= 9
 

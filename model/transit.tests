@@ -1,9 +1,7 @@
 import math { pi }
-import ./limb { LimbDarkening }
+import ./helpers { even_limb }
 import ./orbit { Orbit }
 import ./silhouette { hidden_light }
-
-const even = LimbDarkening { linear: 0.0, quadratic: 0.0 }
 
 // A transit at time 0, on an orbit so wide that the planet moves straight, at `speed` radii a day.
 fn straight(radius: F64, speed: F64, distance: F64) -> Transit {
@@ -22,7 +20,7 @@ fn means(transits: [Transit], start: F64, end: F64) -> List<F64> {
     transits,
     Interval { start, end },
     F64.infinity(),
-    (_, body, nearer) => hidden_light(even, body, nearer),
+    (_, body, nearer) => hidden_light(even_limb, body, nearer),
     _ => {},
   ).map(total => total / (end - start))
 }

@@ -4,12 +4,11 @@
 import math { pi }
 import random { Rng }
 import ../starspot { System }
-import ../model/chance { Range }
 import ../model/face { Star }
 import ../model/flares { Flare }
 import ../model/granulation { Granulation }
+import ../model/helpers { between, by_ratio, even_limb, even_star, sunlike_limb }
 import ../model/interval { Interval }
-import ../model/limb { LimbDarkening }
 import ../model/neighbor { Companion, Neighbor }
 import ../model/orbit { Orbit, Planet }
 import ../model/photometry { Cause, Share }
@@ -19,9 +18,7 @@ import ../model/rotation { Rotation }
 import ../model/setup { Exposure, Setup }
 import ../model/spots { Spot }
 
-fn star_with(period: F64) -> Star {
-  Star { limb: LimbDarkening { linear: 0.4, quadratic: 0.26 }, rotation: Rotation { period } }
-}
+fn star_with(period: F64) -> Star { Star { limb: sunlike_limb, rotation: Rotation { period } } }
 
 fn exposure(start: F64, end: F64) -> Exposure { Exposure { time: Interval { start, end } } }
 
@@ -112,12 +109,6 @@ test "an exposure follows an eclipse by a body that's as large as the star, or f
   expect flux(setup, start, end).is_near(mean_of_instants(setup, start, end), 1e-6)
 }
 
-fn between(edit rng: Rng, low: F64, high: F64) -> F64 { Range { low, high }.draw_evenly(edit rng) }
-
-fn by_ratio(edit rng: Rng, low: F64, high: F64) -> F64 {
-  Range { low, high }.draw_by_ratio(edit rng)
-}
-
 // It's at conjunction on day 0, and often passes close to the star's center.
 fn crossing_body(edit rng: Rng, radius: F64) -> Planet {
   distance = (1.0 + radius) * between(edit rng, 4.0, 20.0)
@@ -157,14 +148,12 @@ fn mean_over(time: Interval, f: fn(F64) -> F64) -> F64 {
 test "an exposure loses the mean area that's covered, whatever the body's size" (seed: u64) {
   var rng = random.new(seed)
   body = crossing_body(edit rng, any_radius(edit rng))
-  even = LimbDarkening { linear: 0.0, quadratic: 0.0 }
-  star = Star { ..star_with(10.0), limb: even }
-  companion = Companion { brightness: 1.0, limb: even, body }
-  binary = Setup { star, neighbor: Neighbor { brightness: 1.0, companion } }
+  companion = Companion { brightness: 1.0, limb: even_limb, body }
+  binary = Setup { star: even_star, neighbor: Neighbor { brightness: 1.0, companion } }
 
   // These are a transit, and the neighbor's two eclipses.
   (setup, in_front, lights) = each(
-    (Setup { star, planets: [body] }, body, 1.0),
+    (Setup { star: even_star, planets: [body] }, body, 1.0),
     (binary, body, 3.0),
     (binary, body.swapped_with_star(), 3.0),
   )
@@ -240,8 +229,7 @@ test "the flicker arrives through the area that's uncovered, whatever the body's
   var rng = random.new(seed)
   body = crossing_body(edit rng, any_radius(edit rng))
   time = during_ingress_or_egress(edit rng, body, body.contacts() else return)
-  star = Star { ..star_with(10.0), limb: LimbDarkening { linear: 0.0, quadratic: 0.0 } }
-  bare = with_flicker(edit rng, Setup { star }, time)
+  bare = with_flicker(edit rng, Setup { star: even_star }, time)
   shares = System(Setup { ..bare, planets: [body] }).observe([Exposure { time }]).truth.shares[0]
 
   // A piece has to be long enough to be accepted.

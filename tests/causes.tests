@@ -5,6 +5,7 @@ import ../starspot { System, Truth }
 import ../model/crossing { CrossingKind }
 import ../model/face { Star }
 import ../model/flares { Flare }
+import ../model/helpers { between }
 import ../model/interval { Interval }
 import ../model/limb { LimbDarkening }
 import ../model/neighbor { Companion, Neighbor }
@@ -14,8 +15,6 @@ import ../model/plain { brightness_at, clear_brightness, place_of_flare, place_o
 import ../model/rotation { Rotation }
 import ../model/setup { Exposure, Setup }
 import ../model/spots { Spot }
-
-fn between(edit rng: Rng, low: F64, high: F64) -> F64 { low + (high - low) * rng.float() }
 
 fn any_limb(edit rng: Rng) -> LimbDarkening {
   LimbDarkening { linear: between(edit rng, 0.0, 0.7), quadratic: between(edit rng, 0.0, 0.3) }

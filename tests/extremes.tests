@@ -6,6 +6,7 @@ import ../model/chance { Range }
 import ../model/face { Star }
 import ../model/flares { Flare, FlareActivity }
 import ../model/granulation { Granulation }
+import ../model/helpers { even_limb }
 import ../model/interval { Interval }
 import ../model/limb { LimbDarkening }
 import ../model/neighbor { Companion, Neighbor }
@@ -204,10 +205,7 @@ test "an exposure of all the accepted times flickers as its pieces do" (seed: u6
 test "the longest and shortest events are found at the first and last accepted times" {
   start = each(-1e7, 1e7 - 1e-5)
   setup = Setup {
-    star: Star {
-      limb: LimbDarkening { linear: 0.0, quadratic: 0.0 },
-      rotation: Rotation { period: 1.0 },
-    },
+    star: Star { limb: even_limb, rotation: Rotation { period: 1.0 } },
     spot_activity: SpotActivity {
       count: 8.0,
       lifetime: each(1e-3, 1e7),

@@ -5,8 +5,8 @@ import ../model/chance { Range }
 import ../model/face { Star }
 import ../model/flares { Flare, FlareActivity }
 import ../model/granulation { Granulation }
+import ../model/helpers { even_limb, even_star }
 import ../model/interval { Interval }
-import ../model/limb { LimbDarkening }
 import ../model/neighbor { Companion, Neighbor }
 import ../model/orbit { Orbit, Planet }
 import ../model/photometry { Cause, Share }
@@ -15,13 +15,8 @@ import ../model/rotation { Rotation }
 import ../model/setup { Exposure, Setup }
 import ../model/spots { Spot, SpotActivity }
 
-const even = Star {
-  limb: LimbDarkening { linear: 0.0, quadratic: 0.0 },
-  rotation: Rotation { period: 10.0 },
-}
-
 const wave = Pulsation { amplitude: 0.01, period: 0.1, peak_time: 0.0 }
-const pulsing = Setup { star: even, pulsations: [wave] }
+const pulsing = Setup { star: even_star, pulsations: [wave] }
 
 fn planet(radius: F64) -> Planet {
   Planet { radius, orbit: Orbit { period: 4.0, transit_time: 0.0, semi_major_axis: 10.0 } }
@@ -41,7 +36,7 @@ fn change_by(shares: [Share], cause: Cause) -> F64 {
 
 test "a pulsation is averaged over the exposure, at any date" {
   date = each(0.0, 2_459_000.0)
-  setup = Setup { star: even, pulsations: [Pulsation { ..wave, peak_time: date }] }
+  setup = Setup { star: even_star, pulsations: [Pulsation { ..wave, peak_time: date }] }
   (start, end, expected) =
     each((-0.025, 0.025, 1.006366), (0.025, 0.075, 0.993634), (0.0, 0.1, 1.0))
   expect flux(setup, date + start, date + end).is_near(expected, 1e-6)
@@ -57,7 +52,7 @@ test "pulsations add, and each is named by its position" {
     Pulsation { ..wave, amplitude: 0.0 },
     Pulsation { amplitude: 0.03, period: 0.1, peak_time: 0.05 },
   )
-  seen = observe(Setup { star: even, pulsations: [wave, silent, opposite] }, -0.025, 0.025)
+  seen = observe(Setup { star: even_star, pulsations: [wave, silent, opposite] }, -0.025, 0.025)
   expect seen.truth.shares[0].map(share => share.cause) == [:pulsation(0), :pulsation(2)]
   expect seen.samples[0].flux.is_near(1.0 + 0.006366 - 0.019099, 1e-6)
 }
@@ -82,7 +77,7 @@ test "a star that's wholly covered doesn't pulsate" {
 test "a star that's covered at both ends of an exposure still pulsates between them" {
   slow = Pulsation { amplitude: 0.01, period: 1e4, peak_time: 0.0 }
   shares = observe(
-    Setup { star: even, pulsations: [slow], planets: [planet(3.0)] },
+    Setup { star: even_star, pulsations: [slow], planets: [planet(3.0)] },
     0.0,
     4.0,
   ).truth.shares[0]
@@ -92,7 +87,7 @@ test "a star that's covered at both ends of an exposure still pulsates between t
 
 test "a pulsation is weighed by the light at each instant, and not by its mean" {
   strong = Pulsation { amplitude: 0.1, period: 0.2, peak_time: 0.05 }
-  seen = observe(Setup { star: even, pulsations: [strong], planets: [planet(3.0)] }, 0.1, 0.3)
+  seen = observe(Setup { star: even_star, pulsations: [strong], planets: [planet(3.0)] }, 0.1, 0.3)
   expect change_by(seen.truth.shares[0], :pulsation(0)).is_near(0.02413, 1e-5)
   expect change_by(seen.truth.shares[0], :crossing(0)).is_near(-0.45715, 1e-5)
   expect seen.samples[0].flux.is_near(0.56698, 1e-5)
@@ -109,7 +104,7 @@ test "a pulsation scales what a spot leaves, and not a flare" {
 
   setup = Setup {
     ..pulsing,
-    star: Star { ..even, rotation: Rotation { period: 10.0, inclination: 0.0 } },
+    star: Star { ..even_star, rotation: Rotation { period: 10.0, inclination: 0.0 } },
     placed_spots: [spot],
     placed_flares: [
       Flare { peak_time: 0.0, width: 0.01, amplitude: 0.1, latitude: 30.0, longitude: 0.0 },
@@ -124,13 +119,13 @@ test "a pulsation scales what a spot leaves, and not a flare" {
 }
 
 test "the neighbor's eclipse hides none of a pulsation" {
-  companion = Companion { brightness: 1.0, limb: even.limb, body: planet(3.0) }
+  companion = Companion { brightness: 1.0, limb: even_limb, body: planet(3.0) }
   setup = Setup { ..pulsing, neighbor: Neighbor { brightness: 2.0, companion } }
   expect flux(setup, -0.025, 0.025).is_near((1.006366 + 1.0) / 4.0, 1e-6)
 }
 
 const grain = Granulation { amplitude: 1e-4, timescale: 0.01 }
-const boiling = Setup { star: even, granulations: [grain] }
+const boiling = Setup { star: even_star, granulations: [grain] }
 
 fn back_to_back(setup: Setup, length: F64, count: Size = 100_000) -> Observation {
   System(setup)
@@ -178,7 +173,7 @@ test "an amplitude only scales a granulation, and a neighbor dilutes it" {
 }
 
 test "a granulation has no share without an amplitude, or when the star is wholly covered" {
-  silent = Setup { star: even, granulations: [Granulation { ..grain, amplitude: 0.0 }] }
+  silent = Setup { star: even_star, granulations: [Granulation { ..grain, amplitude: 0.0 }] }
   expect observe(silent, -0.025, 0.025).truth.shares[0].is_empty()
   covered = observe(Setup { ..boiling, planets: [planet(3.0)] }, -0.025, 0.025)
   expect covered.truth.shares[0].map(share => share.cause) == [:crossing(0)]
@@ -234,7 +229,7 @@ test "a granulation changes nothing else in the truth" {
 
 test "the README's Sun-like star scatters by 12 parts per million over 6.5 hours" {
   setup = Setup {
-    star: even,
+    star: even_star,
     granulations: [Granulation { amplitude: 8e-5, timescale: 0.003 }],
     pulsations: [Pulsation { amplitude: 4e-6, period: 0.0035, peak_time: 0.0 }],
   }

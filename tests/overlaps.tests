@@ -4,18 +4,16 @@
 import math { pi }
 import random { Rng }
 import ../starspot { System }
-import ../model/chance { Range }
 import ../model/face { Star }
+import ../model/helpers { between, by_ratio, even_limb, sunlike_limb }
 import ../model/interval { Interval }
-import ../model/limb { LimbDarkening }
 import ../model/orbit { Orbit, Planet }
 import ../model/plain { lens_area, place_on }
 import ../model/rotation { Rotation }
 import ../model/setup { Exposure, Setup }
 import ../model/spots { Spot }
 
-const even = LimbDarkening { linear: 0.0, quadratic: 0.0 }
-const still = Star { limb: even, rotation: Rotation { period: 1e7 } }
+const still = Star { limb: even_limb, rotation: Rotation { period: 1e7 } }
 
 const margin = 2e-6
 
@@ -63,11 +61,7 @@ test "the edge of a spot behind a planet is darkened once, at any obliquity" {
 }
 
 test "the edge of a spot behind a planet is darkened once on an ordinary star" {
-  star = Star {
-    limb: LimbDarkening { linear: 0.4, quadratic: 0.26 },
-    rotation: Rotation { period: 25.0 },
-    spot_contrast: 0.3,
-  }
+  star = Star { limb: sunlike_limb, rotation: Rotation { period: 25.0 }, spot_contrast: 0.3 }
 
   planet = Planet { radius: 1.0, orbit: circle(20.0, 30.0) }
   setup = Setup { star, placed_spots: [spot_at(10.0, 30.0, 100.0)], planets: [planet] }
@@ -77,7 +71,7 @@ test "the edge of a spot behind a planet is darkened once on an ordinary star" {
 
 test "a corner of a spot that only the further of two planets hides is darkened once" {
   setup = Setup {
-    star: Star { limb: even, rotation: Rotation { period: 12.0, inclination: 30.0 } },
+    star: Star { limb: even_limb, rotation: Rotation { period: 12.0, inclination: 30.0 } },
     placed_spots: [spot_at(30.0, 60.0, 12.0)],
     planets: [
       Planet { radius: 1.0, orbit: Orbit { ..circle(4.0, 10.0, 90.0), inclination: 87.134 } },
@@ -116,8 +110,6 @@ test "twins hide what one does, though their periastrons or their transit times 
   later = twins(first, Orbit { ..first, transit_time: 12.1 })
   expect look(later, 15.7458, 15.7472).flux.is_near(0.990166, margin)
 }
-
-fn between(edit rng: Rng, low: F64, high: F64) -> F64 { Range { low, high }.draw_evenly(edit rng) }
 
 // Returns the same orbit, in other words.
 fn rewritten(edit rng: Rng, orbit: Orbit) -> Orbit {
@@ -164,7 +156,7 @@ test "planets at the same distance hide the same light, however their orbits are
     orbit: Orbit { ..orbit, obliquity: [0.0, 10.0, 30.0][rng.below(3)] },
   })
 
-  star = Star { ..still, limb: LimbDarkening { linear: 0.4, quadratic: 0.26 } }
+  star = Star { ..still, limb: sunlike_limb }
   spots = List.filled(rng.below(2), spot_at(between(edit rng, -30.0, 30.0), 20.0, 1e5))
   start = between(edit rng, -0.06, 0.06)
 
@@ -184,7 +176,7 @@ fn expect_passing_planets_to_be_charged_in_turn(seed: u64) {
   var rng = random.new(seed)
 
   // The first is nearer, except for a moment in the middle that may be much shorter than a step.
-  moment = 0.004 * Range { low: 0.01, high: 1.0 }.draw_by_ratio(edit rng)
+  moment = 0.004 * by_ratio(edit rng, 0.01, 1.0)
   lead = 10.0 * ((pi / 2.0).powi(2) - (pi / 4.0).powi(2)) / 2.0 * (moment / 2.0).powi(2)
   planets = [
     Planet { radius: 0.1, orbit: circle(8.0, 10.0) },

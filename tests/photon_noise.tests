@@ -4,8 +4,8 @@ import ../starspot { System }
 import ../model/face { Star }
 import ../model/flares { Flare }
 import ../model/granulation { Granulation }
+import ../model/helpers { even_limb, even_star }
 import ../model/interval { Interval }
-import ../model/limb { LimbDarkening }
 import ../model/neighbor { Companion, Neighbor }
 import ../model/orbit { Orbit, Planet }
 import ../model/photometry { Cause, Share }
@@ -13,11 +13,6 @@ import ../model/pulsation { Pulsation }
 import ../model/rotation { Rotation }
 import ../model/setup { Exposure, Setup }
 import ../model/spots { Spot }
-
-const even = Star {
-  limb: LimbDarkening { linear: 0.0, quadratic: 0.0 },
-  rotation: Rotation { period: 10.0 },
-}
 
 fn planet(radius: F64) -> Planet {
   Planet { radius, orbit: Orbit { period: 4.0, transit_time: 0.0, semi_major_axis: 10.0 } }
@@ -46,13 +41,13 @@ fn light(setup: Setup) -> F64 {
 
 test "the two noises add in quadrature, and are one share" {
   both = Exposure { ..in_transit, noise: 0.003, photon_noise: 0.004 }
-  expect ratio(Setup { star: even }).is_near(1.0, 1e-4)
-  expect ratio(Setup { star: even }, both).is_near(5.0, 1e-4)
-  expect shares_of(Setup { star: even }, both).map(share => share.cause) == [:noise]
+  expect ratio(Setup { star: even_star }).is_near(1.0, 1e-4)
+  expect ratio(Setup { star: even_star }, both).is_near(5.0, 1e-4)
+  expect shares_of(Setup { star: even_star }, both).map(share => share.cause) == [:noise]
 }
 
 test "photon noise shrinks in a transit, and less so beside a neighbor" {
-  alone = Setup { star: even, planets: [planet(0.5)] }
+  alone = Setup { star: even_star, planets: [planet(0.5)] }
   blended = Setup { ..alone, neighbor: Neighbor { brightness: 1.0 } }
   expect light(alone).is_near(0.75, 1e-4)
   expect ratio(alone).is_near(0.8660, 1e-4) and ratio(blended).is_near(0.9354, 1e-4)
@@ -64,21 +59,21 @@ test "photon noise shrinks in a transit, and less so beside a neighbor" {
 }
 
 test "a star that's wholly covered has only the noise that doesn't depend on the light" {
-  setup = Setup { star: even, planets: [planet(3.0)] }
+  setup = Setup { star: even_star, planets: [planet(3.0)] }
   expect ratio(setup).is_near(0.0, 1e-4)
   expect ratio(setup, Exposure { ..in_transit, noise: 0.001, photon_noise: 0.004 })
     .is_near(1.0, 1e-4)
 }
 
 test "photon noise shrinks in the neighbor's eclipse" {
-  companion = Companion { brightness: 0.0, limb: even.limb, body: planet(0.5) }
-  setup = Setup { star: even, neighbor: Neighbor { brightness: 3.0, companion } }
+  companion = Companion { brightness: 0.0, limb: even_limb, body: planet(0.5) }
+  setup = Setup { star: even_star, neighbor: Neighbor { brightness: 3.0, companion } }
   expect light(setup).is_near(0.8125, 1e-4) and ratio(setup).is_near(0.9014, 1e-4)
 }
 
 // A quarter of its light is lost to a black spot on the pole that faces us.
 const spotted = Setup {
-  star: Star { ..even, rotation: Rotation { period: 10.0, inclination: 0.0 } },
+  star: Star { ..even_star, rotation: Rotation { period: 10.0, inclination: 0.0 } },
   placed_spots: [
     Spot {
       life: Interval { start: -1e5, end: 1e5 },

@@ -6,8 +6,8 @@ import ../model/chance { Range }
 import ../model/face { Star }
 import ../model/flares { Flare, FlareActivity }
 import ../model/granulation { Granulation }
+import ../model/helpers { sunlike_limb }
 import ../model/interval { Interval }
-import ../model/limb { LimbDarkening }
 import ../model/neighbor { Companion, Neighbor }
 import ../model/orbit { Orbit, Planet }
 import ../model/photometry { Share }
@@ -16,8 +16,6 @@ import ../model/pulsation { Pulsation }
 import ../model/rotation { Rotation }
 import ../model/setup { Exposure, Setup }
 import ../model/spots { Spot, SpotActivity }
-
-const sunlike = LimbDarkening { linear: 0.4, quadratic: 0.26 }
 
 // They overlap, and are born together, so only their order says which is charged.
 const placed_spots: List<Spot> = [
@@ -58,7 +56,7 @@ fn busy(seed: u64) -> Setup {
   Setup {
     seed,
     star: Star {
-      limb: sunlike,
+      limb: sunlike_limb,
       rotation: Rotation { period: 2.0, inclination: 75.0, shear: 0.2 },
       spot_contrast: 0.3,
     },
@@ -78,10 +76,10 @@ fn busy(seed: u64) -> Setup {
     planets: [Planet { radius: 0.15, orbit: inner }, Planet { radius: 0.1, orbit: outer }],
     neighbor: Neighbor {
       brightness: 0.3,
-      limb: sunlike,
+      limb: sunlike_limb,
       companion: Companion {
         brightness: 0.05,
-        limb: sunlike,
+        limb: sunlike_limb,
         body: Planet { radius: 0.6, orbit: binary },
       },
     },
