@@ -9,6 +9,7 @@ import ./model/orbit { Orbit, Planet }
 import ./model/pulsation { Pulsation }
 import ./model/rotation { Rotation }
 import ./model/spots { SpotActivity }
+import ./tests/systems { around, exposure }
 
 // Its spots keep a quarter of their light.
 const gray_spotted = Star { ..even_star, spot_contrast: 0.25 }
@@ -20,10 +21,6 @@ const jupiter = Planet {
 }
 
 const plain = Setup { star: gray_spotted, planets: [jupiter] }
-
-fn exposure(start: F64, end: F64) -> Exposure { Exposure { time: Interval { start, end } } }
-
-fn around(time: F64) -> Exposure { exposure(time - 0.001, time + 0.001) }
 
 test "a transit is a dip, and the truth says whose" {
   seen = System(plain).observe([around(9.0), around(0.5)])

@@ -11,20 +11,15 @@ import ../model/helpers { between, by_ratio, even_limb, even_star, sunlike_limb 
 import ../model/interval { Interval }
 import ../model/neighbor { Companion, Neighbor }
 import ../model/orbit { Orbit, Planet }
-import ../model/photometry { Cause, Share }
+import ../model/photometry { Cause }
 import ../model/plain { lens_area, place_of_flare, place_on }
 import ../model/pulsation { Pulsation }
 import ../model/rotation { Rotation }
 import ../model/setup { Exposure, Setup }
 import ../model/spots { Spot }
+import ./systems { change_by, exposure, flux, in_pieces }
 
 fn star_with(period: F64) -> Star { Star { limb: sunlike_limb, rotation: Rotation { period } } }
-
-fn exposure(start: F64, end: F64) -> Exposure { Exposure { time: Interval { start, end } } }
-
-fn flux(setup: Setup, start: F64, end: F64) -> F64 {
-  System(setup).observe([exposure(start, end)]).samples[0].flux
-}
 
 // Averages many instants, so it doesn't depend on the library's steps of time.
 fn mean_of_instants(setup: Setup, start: F64, end: F64) -> F64 {
@@ -188,16 +183,12 @@ test "each share is the mean of its parts, when bodies of any size cross a spot 
   }
 
   time = during_ingress_or_egress(edit rng, planets[0], planets[0].contacts() else return)
-  cuts = List.filled_by(8, at => time.start + time.length() * F64(at) / 7.0)
-  schedule = [Exposure { time }] + List.filled_by(7, at => exposure(cuts[at], cuts[at + 1]))
   shares = System(Setup { star: star_with(10.0), placed_spots: [spot], planets })
-    .observe(schedule).truth.shares
+    .observe([Exposure { time }] + in_pieces(time, 7)).truth.shares
 
   in_parts = shares[1..].join([])
   for share in shares[0] + in_parts {
-    whole = shares[0].filter(each => each.cause == share.cause).sum(each => each.change)
-    mean = in_parts.filter(each => each.cause == share.cause).sum(each => each.change) / 7.0
-    expect whole.is_near(mean, 2e-6)
+    expect change_by(shares[0], share.cause).is_near(change_by(in_parts, share.cause) / 7.0, 2e-6)
   }
 }
 
@@ -210,15 +201,6 @@ fn with_flicker(edit rng: Rng, setup: Setup, time: Interval) -> Setup {
     granulations: [Granulation { amplitude: 0.01, timescale: days }],
     pulsations: [Pulsation { amplitude: 0.01, period: days, peak_time: rng.float() }],
   }
-}
-
-fn change_by(shares: [Share], cause: Cause) -> F64 {
-  shares.filter(share => share.cause == cause).sum(share => share.change)
-}
-
-fn in_pieces(time: Interval, count: Size) -> List<Exposure> {
-  cuts = List.filled_by(count + 1, at => time.start + time.length() * F64(at) / F64(count))
-  List.filled_by(count, at => exposure(cuts[at], cuts[at + 1]))
 }
 
 // The next two tests allow a quarter of the thousandth of the amplitude that NOTES.md does.
@@ -328,8 +310,5 @@ test "a flare's light arrives just while it's in view, however brief the change"
   shares = System(setup).observe([exposure(start, end)]).truth.shares[0]
 
   light = plain_light(setup, flare, start, moment) + plain_light(setup, flare, moment, end)
-  expect shares
-    .filter(share => share.cause is :flare(_))
-    .sum(share => share.change)
-    .is_near(light / (end - start), 1e-6)
+  expect change_by(shares, :flare(0)).is_near(light / (end - start), 1e-6)
 }

@@ -13,8 +13,9 @@ import ../model/orbit { Orbit, Planet }
 import ../model/photometry { Cause }
 import ../model/plain { brightness_at, clear_brightness, place_of_flare, place_on, sum_over_disk }
 import ../model/rotation { Rotation }
-import ../model/setup { Exposure, Setup }
+import ../model/setup { Setup }
 import ../model/spots { Spot }
+import ./systems { exposure }
 
 fn any_limb(edit rng: Rng) -> LimbDarkening {
   LimbDarkening { linear: between(edit rng, 0.0, 0.7), quadratic: between(edit rng, 0.0, 0.3) }
@@ -145,8 +146,7 @@ test "each cause is charged what a plain picture says" {
   time = middle + between(edit rng, -0.04, 0.04)
 
   // The second exposure fills the truth with events that the first has no share of.
-  schedule =
-    [time, date - 7.0].map(at => Exposure { time: Interval { start: at - 1e-8, end: at + 1e-8 } })
+  schedule = [time, date - 7.0].map(at => exposure(at - 1e-8, at + 1e-8))
   truth = System(setup).observe(schedule).truth
 
   // The margins are for the picture's coarse points.
@@ -190,11 +190,8 @@ test "the truth lists each crossing that a plain scan finds, once and in order" 
 
   // The schedule often begins or ends partway through a crossing.
   (start, end) = (date + between(edit rng, -3.0, 0.1), date + between(edit rng, 2.0, 6.0))
-  crossings = System(setup)
-    .observe([
-      Exposure { time: Interval { start: end - 1e-6, end } },
-      Exposure { time: Interval { start, end: start + 1e-6 } },
-    ]).truth.crossings
+  schedule = [exposure(end - 1e-6, end), exposure(start, start + 1e-6)]
+  crossings = System(setup).observe(schedule).truth.crossings
   expect crossings.map(crossing => crossing.time.start).is_sorted()
 
   var bodies = List.filled_by(3, at => (CrossingKind.transit(at), setup.planets[at], 1.0))

@@ -16,6 +16,7 @@ import ../model/pulsation { Pulsation }
 import ../model/rotation { Rotation }
 import ../model/setup { Exposure, Setup }
 import ../model/spots { Spot, SpotActivity }
+import ./systems { change_by, exposure, observe }
 
 fn pick(edit rng: Rng, choices: [F64]) -> F64 { choices[rng.below(choices.size)] }
 
@@ -111,9 +112,7 @@ test "no accepted system panics, or loses more light than it has" (seed: u64) {
   date = pick(edit rng, [0.0, 2_457_000.0, -9_999_999.0])
   system = System(odd_setup(edit rng, date))
   start = date - pick(edit rng, [0.0, 2e-9, 1e-5])
-  seen = system.observe([
-    Exposure { time: Interval { start, end: start + pick(edit rng, [4e-9, 2e-5]) } },
-  ])
+  seen = system.observe([exposure(start, start + pick(edit rng, [4e-9, 2e-5]))])
 
   left = 1.0
     + seen.truth.shares[0].sum(share => if share.cause is :flare(_) { 0.0 } else { share.change })
@@ -144,9 +143,7 @@ test "the photon noise of any accepted system is a number, of the size that its 
     Exposure { time, photon_noise: 1e3 },
   ])
 
-  noises = seen.truth.shares.map(
-    own => own.filter(share => share.cause == :noise).sum(share => share.change)
-  )
+  noises = seen.truth.shares.map(own => change_by(own, :noise))
   expect seen.samples[2].flux.is_finite()
   expect (noises[2] / noises[1]).is_near(1e3 * max(seen.samples[0].flux, 0.0).sqrt(), 1e-9)
 }
@@ -171,7 +168,7 @@ fn expect_flicker_to_add_up(setup: Setup, start: F64, cut: F64, end: F64) {
   times = [Interval { start, end }, Interval { start, end: cut }, Interval { start: cut, end }]
   shares = System(setup).observe(times.map(time => Exposure { time })).truth.shares
   for (cause, amplitude) in [(Cause.granulation(0), 0.02), (Cause.pulsation(0), 0.5)] {
-    means = shares.map(own => own.filter(share => share.cause == cause).sum(share => share.change))
+    means = shares.map(own => change_by(own, cause))
     expect means[0].is_near(
       (means[1] * (cut - start) + means[2] * (end - cut)) / (end - start),
       amplitude / 1000.0,
@@ -218,6 +215,6 @@ test "the longest and shortest events are found at the first and last accepted t
     },
   }
 
-  truth = System(setup).observe([Exposure { time: Interval { start, end: start + 1e-5 } }]).truth
+  truth = observe(setup, start, start + 1e-5).truth
   expect not truth.spots.is_empty() and not truth.flares.is_empty()
 }

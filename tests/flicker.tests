@@ -2,37 +2,18 @@
 
 import ../starspot { Observation, System }
 import ../model/chance { Range }
-import ../model/face { Star }
 import ../model/flares { Flare, FlareActivity }
 import ../model/granulation { Granulation }
 import ../model/helpers { even_limb, even_star }
 import ../model/interval { Interval }
 import ../model/neighbor { Companion, Neighbor }
-import ../model/orbit { Orbit, Planet }
-import ../model/photometry { Cause, Share }
 import ../model/pulsation { Pulsation }
-import ../model/rotation { Rotation }
 import ../model/setup { Exposure, Setup }
-import ../model/spots { Spot, SpotActivity }
+import ../model/spots { SpotActivity }
+import ./systems { change_by, exposure, flux, observe, planet, spotted_pole }
 
 const wave = Pulsation { amplitude: 0.01, period: 0.1, peak_time: 0.0 }
 const pulsing = Setup { star: even_star, pulsations: [wave] }
-
-fn planet(radius: F64) -> Planet {
-  Planet { radius, orbit: Orbit { period: 4.0, transit_time: 0.0, semi_major_axis: 10.0 } }
-}
-
-fn exposure(start: F64, end: F64) -> Exposure { Exposure { time: Interval { start, end } } }
-
-fn observe(setup: Setup, start: F64, end: F64) -> Observation {
-  System(setup).observe([exposure(start, end)])
-}
-
-fn flux(setup: Setup, start: F64, end: F64) -> F64 { observe(setup, start, end).samples[0].flux }
-
-fn change_by(shares: [Share], cause: Cause) -> F64 {
-  shares.filter(share => share.cause == cause).sum(share => share.change)
-}
 
 test "a pulsation is averaged over the exposure, at any date" {
   date = each(0.0, 2_459_000.0)
@@ -94,18 +75,9 @@ test "a pulsation is weighed by the light at each instant, and not by its mean" 
 }
 
 test "a pulsation scales what a spot leaves, and not a flare" {
-  spot = Spot {
-    life: Interval { start: -1e5, end: 1e5 },
-    peak_time: 0.0,
-    latitude: 90.0,
-    longitude: 0.0,
-    radius: 30.0,
-  }
-
   setup = Setup {
-    ..pulsing,
-    star: Star { ..even_star, rotation: Rotation { period: 10.0, inclination: 0.0 } },
-    placed_spots: [spot],
+    ..spotted_pole,
+    pulsations: [wave],
     placed_flares: [
       Flare { peak_time: 0.0, width: 0.01, amplitude: 0.1, latitude: 30.0, longitude: 0.0 },
     ],

@@ -3,15 +3,15 @@
 
 import math { pi }
 import random { Rng }
-import ../starspot { System }
 import ../model/face { Star }
 import ../model/helpers { between, by_ratio, even_limb, sunlike_limb }
 import ../model/interval { Interval }
 import ../model/orbit { Orbit, Planet }
 import ../model/plain { lens_area, place_on }
 import ../model/rotation { Rotation }
-import ../model/setup { Exposure, Setup }
+import ../model/setup { Setup }
 import ../model/spots { Spot }
+import ./systems { observe }
 
 const still = Star { limb: even_limb, rotation: Rotation { period: 1e7 } }
 
@@ -31,7 +31,7 @@ fn circle(period: F64, distance: F64, obliquity: F64 = 0.0) -> Orbit {
 data Seen { flux: F64, spots: F64, planets: List<F64> }
 
 fn look(setup: Setup, start: F64, end: F64) -> Seen {
-  seen = System(setup).observe([Exposure { time: Interval { start, end } }])
+  seen = observe(setup, start, end)
   shares = seen.truth.shares[0]
   Seen {
     flux: seen.samples[0].flux,

@@ -1,22 +1,15 @@
 // Tries photon noise on whole systems.
 
 import ../starspot { System }
-import ../model/face { Star }
 import ../model/flares { Flare }
 import ../model/granulation { Granulation }
 import ../model/helpers { even_limb, even_star }
 import ../model/interval { Interval }
 import ../model/neighbor { Companion, Neighbor }
-import ../model/orbit { Orbit, Planet }
-import ../model/photometry { Cause, Share }
+import ../model/photometry { Share }
 import ../model/pulsation { Pulsation }
-import ../model/rotation { Rotation }
 import ../model/setup { Exposure, Setup }
-import ../model/spots { Spot }
-
-fn planet(radius: F64) -> Planet {
-  Planet { radius, orbit: Orbit { period: 4.0, transit_time: 0.0, semi_major_axis: 10.0 } }
-}
+import ./systems { change_by, flux, planet, spotted_pole }
 
 const in_transit = Exposure { time: Interval { start: -0.025, end: 0.025 }, photon_noise: 0.001 }
 const out_of_transit = Exposure { ..in_transit, time: Interval { start: 1.975, end: 2.025 } }
@@ -25,19 +18,13 @@ fn shares_of(setup: Setup, exposure: Exposure) -> List<Share> {
   System(setup).observe([exposure]).truth.shares[0]
 }
 
-fn change_by(shares: [Share], cause: Cause) -> F64 {
-  shares.filter(share => share.cause == cause).sum(share => share.change)
-}
-
 // Returns the exposure's noise, over what it gets with a noise of 0.001 and no photon noise.
 fn ratio(setup: Setup, exposure: Exposure = in_transit) -> F64 {
   change_by(shares_of(setup, exposure), :noise)
     / change_by(shares_of(setup, Exposure { time: exposure.time, noise: 0.001 }), :noise)
 }
 
-fn light(setup: Setup) -> F64 {
-  System(setup).observe([Exposure { time: in_transit.time }]).samples[0].flux
-}
+fn light(setup: Setup) -> F64 { flux(setup, in_transit.time.start, in_transit.time.end) }
 
 test "the two noises add in quadrature, and are one share" {
   both = Exposure { ..in_transit, noise: 0.003, photon_noise: 0.004 }
@@ -71,22 +58,8 @@ test "photon noise shrinks in the neighbor's eclipse" {
   expect light(setup).is_near(0.8125, 1e-4) and ratio(setup).is_near(0.9014, 1e-4)
 }
 
-// A quarter of its light is lost to a black spot on the pole that faces us.
-const spotted = Setup {
-  star: Star { ..even_star, rotation: Rotation { period: 10.0, inclination: 0.0 } },
-  placed_spots: [
-    Spot {
-      life: Interval { start: -1e5, end: 1e5 },
-      peak_time: 0.0,
-      latitude: 90.0,
-      longitude: 0.0,
-      radius: 30.0,
-    },
-  ],
-}
-
 test "a covered star's flux is a number, whichever side of zero the arithmetic leaves its light" {
-  system = System(Setup { ..spotted, planets: [planet(3.0)] })
+  system = System(Setup { ..spotted_pole, planets: [planet(3.0)] })
   times = List.filled_by(200, at => Interval { start: -0.025, end: F64(at) * 1e-4 })
   lights = system.observe(times.map(time => Exposure { time })).samples
   expect lights.any(sample => sample.flux < 0.0)
@@ -96,7 +69,7 @@ test "a covered star's flux is a number, whichever side of zero the arithmetic l
 }
 
 const flaring = Setup {
-  ..spotted,
+  ..spotted_pole,
   placed_flares: [
     Flare { peak_time: 0.0, width: 0.01, amplitude: 10.0, latitude: 30.0, longitude: 0.0 },
   ],
@@ -114,7 +87,8 @@ test "the noise of a spotted star scatters as the two noises say" {
     photon_noise: 0.001,
   })
 
-  noises = System(spotted).observe(schedule).truth.shares.map(shares => change_by(shares, :noise))
+  noises =
+    System(spotted_pole).observe(schedule).truth.shares.map(shares => change_by(shares, :noise))
   mean = noises.sum() / 100_000.0
   expect (noises.sum(noise => (noise - mean).powi(2)) / 100_000.0).sqrt().is_near(0.001, 1e-5)
 }

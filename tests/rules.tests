@@ -16,6 +16,7 @@ import ../model/pulsation { Pulsation }
 import ../model/rotation { Rotation }
 import ../model/setup { Exposure, Setup }
 import ../model/spots { Spot, SpotActivity }
+import ./systems { observe }
 
 // They overlap, and are born together, so only their order says which is charged.
 const placed_spots: List<Spot> = [
@@ -324,7 +325,7 @@ test "samples are what a plain picture shows, with the truth's spots on it" {
 
   // The planets enter, cross together, and are both behind the star.
   start = each(-0.07, -0.01, 0.0, 3.02, 1.49)
-  seen = System(setup).observe([Exposure { time: Interval { start, end: start + 0.02 } }])
+  seen = observe(setup, start, start + 0.02)
 
   var light = 0.0
   for step in 0..16 {
@@ -352,7 +353,7 @@ test "a flickering star's samples are what a plain picture shows, times its flic
   }
 
   start = each(-0.07, 0.0, 1.49)
-  seen = System(setup).observe([Exposure { time: Interval { start, end: start + 0.02 } }])
+  seen = observe(setup, start, start + 0.02)
 
   // The granulations are random, so they're read from a star that has nothing else.
   bare = System(Setup { seed: 1, star: setup.star, granulations: setup.granulations })
