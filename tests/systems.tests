@@ -2,8 +2,10 @@
 
 import ../starspot { Observation, System }
 import ../model/face { Star }
-import ../model/helpers { even_star }
+import ../model/flares { Flare }
+import ../model/helpers { even_limb, even_star }
 import ../model/interval { Interval }
+import ../model/neighbor { Companion, Neighbor }
 import ../model/orbit { Orbit, Planet }
 import ../model/photometry { Cause, Share }
 import ../model/rotation { Rotation }
@@ -52,3 +54,40 @@ pub const spotted_pole = Setup {
     },
   ],
 }
+
+// Its spots keep a quarter of their light.
+pub const gray_spotted = Star { ..even_star, spot_contrast: 0.25 }
+
+// It hides 1% of an evenly lit star, for 0.07 days on each side of days 1, 5, 9 and so on.
+pub const jupiter = Planet {
+  radius: 0.1,
+  orbit: Orbit { period: 4.0, transit_time: 1.0, semi_major_axis: 10.0 },
+}
+
+pub const with_jupiter = Setup { star: gray_spotted, planets: [jupiter] }
+
+// It faces the observer on day 1, and hardly changes for weeks.
+pub const steady_spot = Spot {
+  life: Interval { start: -1e6, end: 1e6 },
+  peak_time: 1.0,
+  latitude: 0.0,
+  longitude: 0.0,
+  radius: 10.0,
+}
+
+pub const brief_flare = Flare {
+  peak_time: 2.0,
+  width: 0.001,
+  amplitude: 0.5,
+  latitude: 0.0,
+  longitude: 0.0,
+}
+
+pub const companion = Companion {
+  brightness: 0.002,
+  limb: even_limb,
+  body: Planet { ..jupiter, radius: 0.5 },
+}
+
+// A faint eclipsing binary, with a primary eclipse on day 1 and a secondary on day 3.
+pub const binary = Neighbor { brightness: 0.04, companion }
