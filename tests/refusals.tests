@@ -7,6 +7,7 @@ import ../model/checks { Problem }
 import ../model/face { Star }
 import ../model/flares { Flare, FlareActivity }
 import ../model/granulation { Granulation }
+import ../model/helpers { even_star }
 import ../model/interval { Interval }
 import ../model/limb { LimbDarkening }
 import ../model/neighbor { Companion, Neighbor }
@@ -16,8 +17,8 @@ import ../model/rotation { Rotation }
 import ../model/setup { Exposure, Setup }
 import ../model/spots { Spot, SpotActivity }
 import ./systems {
-  around, binary, brief_flare, companion, exposure, gray_spotted, jupiter, steady_spot,
-  with_jupiter,
+  around, binary, brief_flare, companion, exposure, gray_spotted, jupiter, observe, planet,
+  steady_spot, with_jupiter,
 }
 
 // Returns the field that's refused.
@@ -266,6 +267,50 @@ test "a sum is written without rounding dust" {
     field: "pulsations[2].amplitude",
     reason: "takes the sum of the amplitudes to 0.6, which is more than 0.5",
   }
+}
+
+test "of many mistakes, the first in the setup is named" {
+  // The mistakes before this one have been mended.
+  first = each(0..=9)
+  setup = Setup {
+    star: Star { ..even_star, rotation: Rotation { period: if first > 0 { 10.0 } else { 0.0 } } },
+    spot_activity: SpotActivity { count: if first > 1 { 0.0 } else { -1.0 } },
+    placed_spots: [Spot { ..steady_spot, latitude: if first > 2 { 0.0 } else { 91.0 } }],
+    flare_activity: FlareActivity { per_day: if first > 3 { 0.0 } else { -1.0 } },
+    placed_flares: [Flare { ..brief_flare, width: if first > 4 { 0.01 } else { 0.0 } }],
+    planets: [planet(if first > 5 { 0.1 } else { 0.0 })],
+    neighbor: Neighbor { brightness: if first > 6 { 1.0 } else { -1.0 } },
+    granulations: [Granulation { ..grain(0.001), timescale: if first > 7 { 0.01 } else { 0.0 } }],
+    pulsations: [Pulsation { ..wave(0.01), period: if first > 8 { 0.1 } else { 0.0 } }],
+  }
+
+  fields = [
+    "star.rotation.period",
+    "spot_activity.count",
+    "placed_spots[0].latitude",
+    "flare_activity.per_day",
+    "placed_flares[0].width",
+    "planets[0].radius",
+    "neighbor.brightness",
+    "granulations[0].timescale",
+    "pulsations[0].period",
+    "nothing",
+  ]
+
+  expect refusal(setup) == fields[first]
+}
+
+test "the other numbers of an activity that's turned off aren't looked at" {
+  unset = Range { low: F64.nan(), high: F64.nan() }
+  setup = Setup {
+    star: even_star,
+    spot_activity: SpotActivity { count: 0.0, lifetime: F64.nan(), radius: unset, latitude: unset },
+    flare_activity: FlareActivity { per_day: 0.0, amplitude: unset, width: F64.nan() },
+  }
+
+  seen = observe(setup, 0.0, 100.0)
+  expect seen.samples[0].flux == 1.0 and seen.truth.shares[0].is_empty()
+  expect seen.truth.spots.is_empty() and seen.truth.flares.is_empty()
 }
 
 // Returns the numbers in the reason that a setup is refused for, or nothing if it's accepted.
