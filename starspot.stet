@@ -4,15 +4,17 @@ part proofs/schedules
 
 import ./model/checks { Problem, check_schedule, check_setup }
 import ./model/crossing { Crossing, mark_observed }
+import ./model/effects { Event, are_effects, by_event }
 import ./model/flares { Flare }
 import ./model/history {
   History, all_crossings, all_flares, all_spots, history_during, life_of, time_of,
 }
 import ./model/interval { Interval }
 import ./model/order { during }
-import ./model/photometry { Event, Photometer, Share, are_effects, by_event }
+import ./model/photometer { Photometer }
 import ./model/possible { is_possible }
 import ./model/setup { Exposure, Setup }
+import ./model/share { Share }
 import ./model/spots { Spot }
 
 // A star, its planets and its whole history. Nothing changes it once it's made, so several threads

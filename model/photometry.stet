@@ -1,157 +1,28 @@
 // Works out what each event does to the light of one exposure.
 
-part proofs/photometry
-
 import ./calculus { Ramp, each_point, split_at }
 import ./crossing { Crossing }
 import ./face { Face, Star }
 import ./flare_light { light_received }
-import ./flares { Flare }
 import ./flicker { Flicker }
-import ./history { History, life_of, time_of }
+import ./history { History }
 import ./interval { Interval }
 import ./neighbor { Neighbor }
 import ./noise { noise_of }
 import ./setup { Exposure, Setup }
+import ./share { Cause, Share }
 import ./silhouette { hidden_light }
 import ./spots { Spot }
-import ./timeline { Timeline }
 import ./transit { Transit, total_hidden }
 
-// Each number is a position in the truth's list of that kind of event, or for the flicker, in the
-// setup's list. Callers in C keep the cases' numbers, so a new one goes at the end.
-pub type Cause =
-  // What the spot takes, whether or not a planet is in front of it.
-  | spot(Int)
-  // What arrives of the flare's light.
-  | flare(Int)
-  // What the crossing hides of the light that the spots have left.
-  | crossing(Int)
-  | noise
-  // What arrives of the granulation, in the light that spots and planets leave.
-  | granulation(Int)
-  // Likewise, what arrives of the pulsation.
-  | pulsation(Int)
-
-// What one cause adds to a sample's flux. It's negative if the cause takes light away.
-pub data Share { cause: Cause, change: F64 }
-
-// A cause by what it is, since its position depends on the schedule.
-pub spec type Event =
-  | spot(Spot)
-  | flare(Flare)
-  | crossing(Crossing)
-  | noise
-  | granulation(Int)
-  | pulsation(Int)
-
-pub spec fn event_of(
-  cause: Cause,
-  spots: [Spot],
-  flares: [Flare],
-  crossings: [Crossing],
-) -> Event? {
-  match cause {
-    :spot(at) => :spot(try spots.get(at))
-    :flare(at) => :flare(try flares.get(at))
-    :crossing(at) => :crossing(try crossings.get(at))
-    :noise => :noise
-    :granulation(at) => :granulation(at)
-    :pulsation(at) => :pulsation(at)
-  }
-}
-
-pub spec fn by_event(
-  shares: [Share],
-  spots: [Spot],
-  flares: [Flare],
-  crossings: [Crossing],
-) -> List<(Event?, F64)> {
-  shares.map(share => (event_of(share.cause, spots, flares, crossings), share.change))
-}
-
-// Whether these are what the events that overlap an exposure do to it.
-pub spec fn are_effects(
-  effects: [(Event?, F64)],
+// Returns an exposure's shares, given just the events that overlap it. Each names a position in
+// those.
+pub fn shares_among(
   setup: Setup,
   events: History,
   exposure: Exposure,
   noise_seed: u64,
-) -> Bool {
-  try_shares_among(setup, events, exposure, noise_seed) is some(shares)
-    and identical(effects, by_event(shares, events.spots, events.flares, events.crossings))
-    and every (event, _) in effects { event is not none }
-}
-
-// A history, made ready for many exposures.
-pub type Photometer {
-  pub readonly setup: read Setup,
-  pub readonly history: read History,
-  spots: Timeline,
-  flares: Timeline,
-  crossings: Timeline,
-}
-  claim identical(@spots.events, @history.spots.map(life_of))
-  claim identical(@flares.events, @history.flares.map(flare => flare.time()))
-  claim identical(@crossings.events, @history.crossings.map(time_of))
-
-pub fn Photometer.new(setup: Setup, history: History) -> Photometer {
-  claim identical(result.setup, setup) and identical(result.history, history)
-
-  Photometer {
-    setup,
-    history,
-    spots: Timeline(history.spots.map(life_of)),
-    flares: Timeline(history.flares.map(flare => flare.time())),
-    crossings: Timeline(history.crossings.map(time_of)),
-  }
-}
-
-// Returns a share for each cause that changes the exposure's light. Only the events that overlap it
-// are looked at, so the answer doesn't depend on what else the history has.
-pub fn Photometer.shares(self, exposure: Exposure, noise_seed: u64) -> List<Share> {
-  claim any events: History {
-    events.is_part_of(@history, exposure.time)
-      and are_effects(
-        by_event(result, @history.spots, @history.flares, @history.crossings),
-        @setup,
-        events,
-        exposure,
-        noise_seed,
-      )
-  }
-
-  spots = @spots.overlapping(exposure.time)
-  flares = @flares.overlapping(exposure.time)
-  crossings = @crossings.overlapping(exposure.time)
-  events = History {
-    spots: spots.map(at => @history.spots[at]),
-    flares: flares.map(at => @history.flares[at]),
-    crossings: crossings.map(at => @history.crossings[at]),
-  }
-
-  proof picks_its_part(self, exposure.time, events)
-
-  own = shares_among(@setup, events, exposure, noise_seed)
-  shares =
-    own.map(share => Share { ..share, cause: share.cause.renumbered(spots, flares, crossings) })
-  proof names_the_same_events(shares, @history, own, events)
-  shares
-}
-
-// Turns a position among some of the events into one among all of them, given where those are.
-fn Cause.renumbered(self, spots: [Int], flares: [Int], crossings: [Int]) -> Cause {
-  match self {
-    :spot(at) => :spot(spots[at])
-    :flare(at) => :flare(flares[at])
-    :crossing(at) => :crossing(crossings[at])
-    :noise | :granulation(_) | :pulsation(_) => self
-  }
-}
-
-// Returns an exposure's shares, given just the events that overlap it. Each names a position in
-// those.
-fn shares_among(setup: Setup, events: History, exposure: Exposure, noise_seed: u64) -> List<Share> {
+) -> List<Share> {
   collected = exposure.time.length() * setup.neighbor.blended_light()
   var shares = totals_of(setup, events, exposure.time)
     .map(((cause, total)) => Share { cause, change: total / collected })
@@ -165,8 +36,6 @@ fn shares_among(setup: Setup, events: History, exposure: Exposure, noise_seed: u
 fn light_without_flicker(shares: [Share]) -> F64 {
   1.0 + shares.sum(share => if share.cause.is_flicker() { 0.0 } else { share.change })
 }
-
-fn Cause.is_flicker(self) -> Bool { self is :granulation(_) | :pulsation(_) }
 
 // Returns the light that each event adds. Here and below, that's a total over the time, in days of
 // the main star's full light.

@@ -2,9 +2,9 @@
 
 part of starspot
 
+import ../model/effects { noise_changes_nothing_else, without_noise }
 import ../model/history { history_ignores_flicker, history_narrows }
 import ../model/order { has_the_events }
-import ../model/photometry { noise_changes_nothing_else, without_noise }
 
 // **One history.** In any time that two schedules both span, they list the same events, in the same
 // order.

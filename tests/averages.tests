@@ -11,11 +11,11 @@ import ../model/helpers { between, by_ratio, even_limb, even_star, sunlike_limb 
 import ../model/interval { Interval }
 import ../model/neighbor { Companion, Neighbor }
 import ../model/orbit { Orbit, Planet }
-import ../model/photometry { Cause }
 import ../model/plain { lens_area, place_of_flare, place_on }
 import ../model/pulsation { Pulsation }
 import ../model/rotation { Rotation }
 import ../model/setup { Exposure, Setup }
+import ../model/share { Cause }
 import ../model/spots { Spot }
 import ./systems { change_by, exposure, flux, in_pieces }
 

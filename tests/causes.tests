@@ -10,10 +10,10 @@ import ../model/interval { Interval }
 import ../model/limb { LimbDarkening }
 import ../model/neighbor { Companion, Neighbor }
 import ../model/orbit { Orbit, Planet }
-import ../model/photometry { Cause }
 import ../model/plain { brightness_at, clear_brightness, place_of_flare, place_on, sum_over_disk }
 import ../model/rotation { Rotation }
 import ../model/setup { Setup }
+import ../model/share { Cause }
 import ../model/spots { Spot }
 import ./systems { exposure }
 

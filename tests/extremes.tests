@@ -11,10 +11,10 @@ import ../model/interval { Interval }
 import ../model/limb { LimbDarkening }
 import ../model/neighbor { Companion, Neighbor }
 import ../model/orbit { Orbit, Planet }
-import ../model/photometry { Cause }
 import ../model/pulsation { Pulsation }
 import ../model/rotation { Rotation }
 import ../model/setup { Exposure, Setup }
+import ../model/share { Cause }
 import ../model/spots { Spot, SpotActivity }
 import ./systems { change_by, exposure, observe }
 

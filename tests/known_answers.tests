@@ -9,10 +9,10 @@ import ../model/granulation { Granulation }
 import ../model/helpers { even_limb, even_star, sunlike_limb }
 import ../model/neighbor { Companion, Neighbor }
 import ../model/orbit { Orbit, Planet }
-import ../model/photometry { Cause }
 import ../model/pulsation { Pulsation }
 import ../model/rotation { Rotation }
 import ../model/setup { Exposure, Setup }
+import ../model/share { Cause }
 import ../model/spots { SpotActivity }
 import ./systems { around, change_by, exposure, planet, spotted_pole }
 

@@ -6,9 +6,9 @@ import ../model/granulation { Granulation }
 import ../model/helpers { even_limb, even_star }
 import ../model/interval { Interval }
 import ../model/neighbor { Companion, Neighbor }
-import ../model/photometry { Share }
 import ../model/pulsation { Pulsation }
 import ../model/setup { Exposure, Setup }
+import ../model/share { Share }
 import ./systems { change_by, flux, planet, spotted_pole }
 
 const in_transit = Exposure { time: Interval { start: -0.025, end: 0.025 }, photon_noise: 0.001 }

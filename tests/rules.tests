@@ -10,11 +10,11 @@ import ../model/helpers { sunlike_limb }
 import ../model/interval { Interval }
 import ../model/neighbor { Companion, Neighbor }
 import ../model/orbit { Orbit, Planet }
-import ../model/photometry { Share }
 import ../model/plain { brightness_at, sum_over_disk }
 import ../model/pulsation { Pulsation }
 import ../model/rotation { Rotation }
 import ../model/setup { Exposure, Setup }
+import ../model/share { Share }
 import ../model/spots { Spot, SpotActivity }
 import ./systems { observe }
 

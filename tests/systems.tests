@@ -7,9 +7,9 @@ import ../model/helpers { even_limb, even_star }
 import ../model/interval { Interval }
 import ../model/neighbor { Companion, Neighbor }
 import ../model/orbit { Orbit, Planet }
-import ../model/photometry { Cause, Share }
 import ../model/rotation { Rotation }
 import ../model/setup { Exposure, Setup }
+import ../model/share { Cause, Share }
 import ../model/spots { Spot }
 
 pub fn exposure(start: F64, end: F64) -> Exposure { Exposure { time: Interval { start, end } } }

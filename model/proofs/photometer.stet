@@ -1,4 +1,4 @@
-part of photometry
+part of photometer
 
 import ../timeline { picks, positions_in }
 
@@ -37,35 +37,4 @@ proof fn names_the_same_events(shares: [Share], history: History, own: [Share], 
   effects = by_event(shares, history.spots, history.flares, history.crossings)
   claim identical(effects, by_event(own, events.spots, events.flares, events.crossings))
   claim every (event, _) in effects { event is not none }
-}
-
-// To a proof, this is none if the call wouldn't return.
-fn try_shares_among(
-  setup: Setup,
-  events: History,
-  exposure: Exposure,
-  noise_seed: u64,
-) -> List<Share>? {
-  shares_among(setup, events, exposure, noise_seed)
-}
-
-// The effects that the system has, and the telescope doesn't.
-pub spec fn without_noise(effects: [(Event?, F64)]) -> List<(Event?, F64)> {
-  effects.filter(((event, _)) => event is not some(:noise))
-}
-
-pub proof fn noise_changes_nothing_else(
-  setup: Setup,
-  events: History,
-  one: Exposure,
-  one_seed: u64,
-  one_effects: [(Event?, F64)],
-  other: Exposure,
-  other_seed: u64,
-  other_effects: [(Event?, F64)],
-) {
-  require identical(one.time, other.time)
-  require are_effects(one_effects, setup, events, one, one_seed)
-  require are_effects(other_effects, setup, events, other, other_seed)
-  claim identical(without_noise(one_effects), without_noise(other_effects))
 }
