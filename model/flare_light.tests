@@ -34,7 +34,7 @@ test "a flare on the far side can be carried into view" {
 
 fn central_transit(radius: F64) -> Transit {
   planet = Planet { radius, orbit: Orbit { period: 4.0, transit_time: 0.0, semi_major_axis: 5.0 } }
-  Transit { planet, time: planet.contacts() else panic("it's edge on") }
+  Transit { crossing: 0, planet, time: planet.contacts() else panic("it's edge on") }
 }
 
 test "a planet hides a flare while it's in front of it" {

@@ -1,19 +1,16 @@
 // Works out what each event does to the light of one exposure.
 
-import ./calculus { Ramp, each_point, split_at }
-import ./crossing { Crossing }
-import ./face { Face, Star }
+import ./calculus { Ramp, each_point }
+import ./face { Face }
 import ./flare_light { light_received }
 import ./flicker { Flicker }
 import ./history { History }
 import ./interval { Interval }
-import ./neighbor { Neighbor }
 import ./noise { noise_of }
+import ./scene { Scene }
 import ./setup { Exposure, Setup }
 import ./share { Cause, Share }
-import ./silhouette { hidden_light }
-import ./spots { Spot }
-import ./transit { Transit, total_hidden }
+import ./transit { hidden_from_steady_star, total_hidden }
 
 // Returns an exposure's shares, given just the events that overlap it. Each names a position in
 // those.
@@ -27,8 +24,11 @@ pub fn shares_among(
   var shares = totals_of(setup, events, exposure.time)
     .map(((cause, total)) => Share { cause, change: total / collected })
   noise = noise_of(exposure, light_without_flicker(shares), setup.seed, noise_seed)
-  shares.push(Share { cause: :noise, change: noise })
-  shares.filter(share => share.change != 0.0)
+
+  // A cause that changes nothing gets no share.
+  shares.retain(share => share.change != 0.0)
+  if noise != 0.0 { shares.push(Share { cause: :noise, change: noise }) }
+  shares
 }
 
 // Returns the light that sizes the photon noise. The flicker is left out because turning it on may
@@ -37,135 +37,96 @@ fn light_without_flicker(shares: [Share]) -> F64 {
   1.0 + shares.sum(share => if share.cause.is_flicker() { 0.0 } else { share.change })
 }
 
-// Returns the light that each event adds. Here and below, that's a total over the time, in days of
-// the main star's full light.
-fn totals_of(setup: Setup, events: History, exposure: Interval) -> List<(Cause, F64)> {
-  // Counting from the exposure's start keeps the digits that a Julian date would lose.
-  origin = exposure.start
-  time = exposure.counted_from(origin)
-  var totals = List<(Cause, F64)>(), flicker = Flicker(setup, exposure)
+// The light that each cause adds over the exposure, in days of the main star's full light.
+type Totals = List<(Cause, F64)>
 
-  spots = events.spots.map(spot => spot.counted_from(origin))
-  for at, loss in spot_losses(setup.star, spots, time, left => flicker.add(left)) {
-    totals.push((:spot(at), -loss))
-  }
+// The order here is the order of the shares, and the flux is their sum in that order. So changing
+// it would change the flux's last bit.
+fn totals_of(setup: Setup, events: History, exposure: Interval) -> Totals {
+  scene = Scene(setup, events, exposure)
+  var totals = Totals(), flicker = Flicker(setup, exposure)
 
-  var transit_positions = List<Int>(), transits = List<Transit>()
-  for at, crossing in events.crossings {
-    match crossing.kind {
-      :transit(planet) => {
-        transit_positions.push(at)
-        transits.push(
-          Transit { planet: setup.planets[planet], time: crossing.time }.counted_from(origin)
-        )
-      }
-      :primary_eclipse | :secondary_eclipse => {
-        totals.push((:crossing(at), -eclipse_loss(setup.neighbor, crossing, exposure)))
-      }
-    }
-  }
-
-  for at, loss in transit_losses(
-    setup.star,
-    transits,
-    spots,
-    time,
-    hidden => flicker.subtract(hidden),
-  ) {
-    totals.push((:crossing(transit_positions[at]), -loss))
-  }
-
-  for at, flare in events.flares {
-    light = light_received(flare.counted_from(origin), setup.star.rotation, transits, time)
-    totals.push((:flare(at), light))
-  }
-
-  // What's added and subtracted wouldn't cancel exactly.
-  if transits.any(transit => transit.covers_star(time)) { return totals }
-  for at, total in flicker.granulation_totals { totals.push((:granulation(at), total)) }
-  for at, total in flicker.pulsation_totals { totals.push((:pulsation(at), total)) }
-
+  add_spots(edit totals, edit flicker, scene)
+  add_eclipses(edit totals, scene)
+  add_transits(edit totals, edit flicker, scene)
+  add_flares(edit totals, scene)
+  add_flicker(edit totals, flicker, scene)
   totals
 }
 
-// Cuts a time wherever a spot's growth changes, so that no spot can slip between two steps. Visits
-// each part with the longest step that follows the star's face closely in it, and the positions of
-// the spots that are alive in it.
-fn each_smooth_part(star: Star, spots: [Spot], time: Interval, visit: fn(Interval, F64, [Int])) {
-  for part in split_at(time, spots.flat_map(spot => spot.turning_points())) {
-    positions = List.filled_by(spots.size, at => at).filter(at => spots[at].life.overlaps(part))
-    step = positions.map(at => min(spots[at].step(part), star.rotation.step())).min()
-    visit(part, step else F64.infinity(), positions)
-  }
-}
-
-// `follow` gets ramps of the light that the spots leave, which cover all of the time.
-fn spot_losses(star: Star, spots: [Spot], time: Interval, follow: fn(Ramp)) -> List<F64> {
-  if spots.is_empty() {
-    follow(Ramp { over: time, mean: 1.0, rise: 0.0 })
-    return []
+// Adds what each spot takes, and counts the flicker in the light that they leave.
+fn add_spots(edit totals: Totals, edit flicker: Flicker, scene: Scene) {
+  if scene.spots.is_empty() {
+    flicker.add(Ramp { over: scene.time, mean: 1.0, rise: 0.0 })
+    return
   }
 
-  var losses = List.filled(spots.size, 0.0)
-  each_smooth_part(star, spots, time, (part, step, positions) => {
-    alive = positions.map(at => spots[at])
-    each_point(part, step, (instant, weight) => {
-      face = Face(star, alive, instant)
-      var left = 1.0
-      for at, position in positions {
-        loss = face.spot_loss(at)
-        losses[position] += weight * loss
-        left -= loss
-      }
-
-      left
-    }, follow)
-  })
-
-  losses
-}
-
-// `follow` gets ramps of what each transit hides of that light.
-fn transit_losses(
-  star: Star,
-  transits: [Transit],
-  spots: [Spot],
-  time: Interval,
-  follow: fn(Ramp),
-) -> List<F64> {
-  if transits.is_empty() { return [] }
-
-  var losses = List.filled(transits.size, 0.0)
-  each_smooth_part(star, spots, time, (part, step, positions) => {
-    alive = positions.map(at => spots[at])
-    hidden = total_hidden(
-      transits,
+  var losses = List.filled(scene.spots.size, 0.0)
+  scene.each_smooth_part((part, step, positions) => {
+    alive = positions.map(at => scene.spots[at])
+    each_point(
       part,
       step,
-      (instant, body, nearer) => Face(star, alive, instant).hidden_light(body, nearer),
-      follow,
+      (instant, weight) => {
+        face = Face(scene.star, alive, instant)
+        var left = 1.0
+        for at, position in positions {
+          loss = face.spot_loss(at)
+          losses[position] += weight * loss
+          left -= loss
+        }
+
+        left
+      },
+      left => flicker.add(left),
     )
-    for at in 0..transits.size { losses[at] += hidden[at] }
   })
 
-  losses
+  for at, loss in losses { totals.push((:spot(at), -loss)) }
 }
 
-fn eclipse_loss(neighbor: Neighbor, crossing: Crossing, exposure: Interval) -> F64 {
-  found = if crossing.kind is :primary_eclipse {
-    neighbor.primary_eclipse()
-  } else {
-    neighbor.secondary_eclipse()
+fn add_eclipses(edit totals: Totals, scene: Scene) {
+  for star in scene.eclipses {
+    loss = star.brightness * hidden_from_steady_star(star.transit, star.limb, scene.time)
+    totals.push((:crossing(star.transit.crossing), -loss))
   }
+}
 
-  eclipse = found else panic("the history only has the eclipses that the neighbor does")
-  transit = Transit { planet: eclipse.in_front, time: crossing.time }.counted_from(exposure.start)
-  hidden = total_hidden(
-    [transit],
-    exposure.counted_from(exposure.start),
-    F64.infinity(),
-    (_, body, nearer) => hidden_light(eclipse.limb, body, nearer),
-    _ => {},
-  )
-  eclipse.brightness * hidden[0]
+// Adds what each transit hides of the light that the spots leave, and takes back the flicker in it.
+fn add_transits(edit totals: Totals, edit flicker: Flicker, scene: Scene) {
+  if scene.transits.is_empty() { return }
+
+  var losses = List.filled(scene.transits.size, 0.0)
+  scene.each_smooth_part((part, longest_step, positions) => {
+    alive = positions.map(at => scene.spots[at])
+    hidden = total_hidden(
+      scene.transits,
+      part,
+      longest_step,
+      (instant, body, nearer) => Face(scene.star, alive, instant).hidden_light(body, nearer),
+      ramp => flicker.subtract(ramp),
+    )
+    for at, loss in hidden { losses[at] += loss }
+  })
+
+  for at, transit in scene.transits { totals.push((:crossing(transit.crossing), -losses[at])) }
+}
+
+fn add_flares(edit totals: Totals, scene: Scene) {
+  for at, flare in scene.flares {
+    light = light_received(flare, scene.star.rotation, scene.transits, scene.time)
+    totals.push((:flare(at), light))
+  }
+}
+
+// Adds what's left of the flicker once the spots and the transits have been counted.
+fn add_flicker(edit totals: Totals, flicker: Flicker, scene: Scene) {
+  // On a covered star, the flicker that the transits took back should cancel what was counted in
+  // the light that the spots leave. But those come from two integrals with different steps, so
+  // their errors would be left as a share, on a star that has no light to flicker.
+  is_covered = scene.transits.any(transit => transit.covers_star(scene.time))
+  if not is_covered {
+    for at, total in flicker.granulation_totals { totals.push((:granulation(at), total)) }
+    for at, total in flicker.pulsation_totals { totals.push((:pulsation(at), total)) }
+  }
 }

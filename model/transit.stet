@@ -3,15 +3,21 @@
 import ./calculus { Ramp, each_step, integrate_abrupt, split_at, zeros }
 import ./interval { Interval }
 import ./layers { nearer_than }
+import ./limb { LimbDarkening }
 import ./orbit { Orbit, Planet }
-import ./silhouette { Silhouette }
+import ./silhouette { Silhouette, hidden_light }
 
 // A body, and the time of one of its crossings.
-pub data Transit { planet: Planet, time: Interval }
+pub data Transit {
+  // The crossing's position among the exposure's, which is what its share names.
+  crossing: Int,
+  planet: Planet,
+  time: Interval,
+}
 
 pub fn Transit.counted_from(self, origin: F64) -> Transit {
   orbit = Orbit { ..@planet.orbit, transit_time: @planet.orbit.transit_time - origin }
-  Transit { planet: Planet { ..@planet, orbit }, time: @time.counted_from(origin) }
+  Transit { ..self, planet: Planet { ..@planet, orbit }, time: @time.counted_from(origin) }
 }
 
 // Whether the body hides the whole star for all of a time. That can only begin and end once in a
@@ -132,4 +138,17 @@ pub fn total_hidden(
   }
 
   totals
+}
+
+// Returns what one transit hides of a star that has no spots and doesn't flicker, as the neighbor
+// and its companion don't. Such a face never changes, so it sets no limit on the step, and nothing
+// needs to follow the ramps.
+pub fn hidden_from_steady_star(transit: Transit, limb: LimbDarkening, span: Interval) -> F64 {
+  total_hidden(
+    [transit],
+    span,
+    longest_step: F64.infinity(),
+    light_behind: (_, body, nearer) => hidden_light(limb, body, nearer),
+    follow: _ => {},
+  )[0]
 }

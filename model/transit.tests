@@ -1,7 +1,6 @@
 import math { pi }
 import ./helpers { even_limb }
 import ./orbit { Orbit }
-import ./silhouette { hidden_light }
 
 // A transit at time 0, on an orbit so wide that the planet moves straight, at `speed` radii a day.
 fn straight(radius: F64, speed: F64, distance: F64) -> Transit {
@@ -12,7 +11,7 @@ fn straight(radius: F64, speed: F64, distance: F64) -> Transit {
   }
 
   planet = Planet { radius, orbit }
-  Transit { planet, time: planet.contacts() else panic("it's edge on") }
+  Transit { crossing: 0, planet, time: planet.contacts() else panic("it's edge on") }
 }
 
 fn means(transits: [Transit], start: F64, end: F64) -> List<F64> {
