@@ -2,7 +2,7 @@
 
 import ./calculus { Ramp, each_step, integrate_abrupt, split_at, zeros }
 import ./interval { Interval }
-import ./layers { nearer_than }
+import ./layers { hidden_by, layers_in }
 import ./limb { LimbDarkening }
 import ./orbit { Orbit, Planet }
 import ./silhouette { Silhouette, hidden_light }
@@ -48,13 +48,14 @@ pub fn split_at_contacts(exposure: Interval, transits: [Transit]) -> List<Interv
 }
 
 // Cuts a step wherever one planet becomes nearer than another, by more than rounding.
-fn split_at_passings(step: Interval, planets: [Planet]) -> List<Interval> {
+fn split_at_passings(step: Interval, transits: [Transit]) -> List<Interval> {
   var moments = List<F64>()
-  for at, one in planets {
-    for other in planets[..at] {
-      rounding = one.orbit.rounding(step.end) + other.orbit.rounding(step.end)
+  for at, transit in transits {
+    for earlier in transits[..at] {
+      (one, other) = (transit.planet.orbit, earlier.planet.orbit)
+      rounding = one.rounding(step.end) + other.rounding(step.end)
       moments.append(
-        zeros(step, 2, rounding, time => one.orbit.position(time).z - other.orbit.position(time).z)
+        zeros(step, 2, rounding, time => one.position(time).z - other.position(time).z)
       )
     }
   }
@@ -62,44 +63,20 @@ fn split_at_passings(step: Interval, planets: [Planet]) -> List<Interval> {
   split_at(step, moments)
 }
 
-// Says how near a planet is, in a time in which it passes no other. It looks twice, since two may
-// draw level for an instant.
-fn nearness_in(piece: Interval, planet: Planet) -> F64 {
-  [0.25, 0.75].sum(part => planet.orbit.position(piece.start + part * piece.length()).z) / 2.0
-}
+// Visits the time that the transits take, in short pieces in which none begins or ends and no
+// planet passes another. With each piece come the positions of the transits that are under way in
+// it.
+fn each_piece(transits: [Transit], span: Interval, longest_step: F64, visit: fn(Interval, [Int])) {
+  for part in split_at_contacts(span, transits) {
+    positions =
+      List.filled_by(transits.size, at => at).filter(at => transits[at].time.overlaps(part))
+    if positions.is_empty() { continue }
 
-// Returns the light that one of the planets hides at an instant. `light_behind` is given its
-// outline and those of the nearer planets.
-fn hidden_by(
-  planets: [Planet],
-  nearness: [F64],
-  at: Size,
-  time: F64,
-  light_behind: fn(F64, Silhouette, [Silhouette]) -> F64,
-) -> F64 {
-  require at < planets.size, nearness.size == planets.size
-
-  // **Nothing from behind.**
-  claim if planets[at].orbit.position(time).z <= 0.0 { result == 0.0 }
-
-  // **Darkened once.** A planet in front is charged for what the nearer ones leave.
-  claim if planets[at].silhouette(time) is some(body) {
-    identical(
-      result,
-      light_behind(time, body, nearer_than(outlines_of(planets, time), nearness, at)),
-    )
+    under_way = positions.map(at => transits[at])
+    each_step(part, min(longest_step, transit_step(under_way)), step => {
+      for piece in split_at_passings(step, under_way) { visit(piece, positions) }
+    })
   }
-
-  outlines = outlines_of(planets, time)
-  body = outlines[at] else return 0.0
-  light_behind(time, body, nearer_than(outlines, nearness, at))
-}
-
-fn outlines_of(planets: [Planet], time: F64) -> List<Silhouette?> {
-  claim result.size == planets.size
-  claim every at, planet in planets { identical(result[at], planet.silhouette(time)) }
-
-  planets.map(planet => planet.silhouette(time))
 }
 
 // Returns the light that each transit hides in all of this time, in days of the star's full light.
@@ -113,29 +90,17 @@ pub fn total_hidden(
   follow: fn(Ramp),
 ) -> List<F64> {
   var totals = List.filled(transits.size, 0.0)
-  for part in split_at_contacts(span, transits) {
-    positions =
-      List.filled_by(transits.size, at => at).filter(at => transits[at].time.overlaps(part))
-    if positions.is_empty() { continue }
-
-    under_way = positions.map(at => transits[at])
-    planets = under_way.map(transit => transit.planet)
-    each_step(part, min(longest_step, transit_step(under_way)), step => {
-      for piece in split_at_passings(step, planets) {
-        // Each planet's integral looks at instants of its own. So they have to agree beforehand on
-        // which is nearer, or a patch could be charged to two of them, or to none.
-        nearness = planets.map(planet => nearness_in(piece, planet))
-        for at, position in positions {
-          totals[position] += integrate_abrupt(
-            piece,
-            mean_tolerance * piece.length(),
-            time => hidden_by(planets, nearness, at, time, light_behind),
-            follow,
-          )
-        }
-      }
-    })
-  }
+  each_piece(transits, span, longest_step, (piece, positions) => {
+    layers = layers_in(piece, positions.map(at => transits[at].planet))
+    for at, position in positions {
+      totals[position] += integrate_abrupt(
+        piece,
+        mean_tolerance * piece.length(),
+        time => hidden_by(layers, at, time, light_behind),
+        follow,
+      )
+    }
+  })
 
   totals
 }

@@ -1,6 +1,5 @@
 import math { pi }
 import ./helpers { even_limb }
-import ./orbit { Orbit }
 
 // A transit at time 0, on an orbit so wide that the planet moves straight, at `speed` radii a day.
 fn straight(radius: F64, speed: F64, distance: F64) -> Transit {
@@ -54,15 +53,4 @@ test "of two planets in the same place, only one is charged" {
   twin = straight(0.1, 1.0, 1e4)
   [first, second] = means([twin, twin], -0.01, 0.01) else panic("there are two")
   expect first.is_near(0.01, 1e-9) and second == 0.0
-}
-
-test "a planet behind the star neither hides it nor shields it from another" {
-  front = straight(0.1, 1.0, 1e4).planet
-  behind = Planet {
-    ..front,
-    orbit: Orbit { ..front.orbit, transit_time: front.orbit.period / 2.0 },
-  }
-
-  expect hidden_by([behind, front], [2.0, 1.0], 0, 0.0, (_, _, _) => 1.0) == 0.0
-  expect hidden_by([behind, front], [2.0, 1.0], 1, 0.0, (_, _, nearer) => F64(nearer.size)) == 0.0
 }
