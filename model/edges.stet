@@ -5,9 +5,9 @@
 // them all.
 
 import vectors { Vec3, vec3 }
-import ./calculus { zeros }
 import ./patch { Patch, edge_tolerance }
 import ./ring { Arc, half_width_above }
+import ./roots { zeros }
 import ./rotation { Tilt }
 import ./silhouette { Silhouette }
 

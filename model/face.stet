@@ -1,7 +1,8 @@
 // The spotted face of the star at one instant.
 
-import ./calculus { each_step, integrate_rounded, split_into_bands }
+import ./cuts { each_step, split_into_bands }
 import ./edges { abrupt_latitudes }
+import ./integrals { integrate_rounded }
 import ./interval { Interval, times_counted }
 import ./limb { LimbDarkening }
 import ./patch { Patch }

@@ -1,10 +1,12 @@
 // How much of a flare's light reaches the observer.
 
 import vectors { Vec2, vec2 }
-import ./calculus { boundary, each_step, integrate, split_at }
+import ./cuts { each_step, split_at }
 import ./flares { Flare }
+import ./integrals { integrate }
 import ./interval { Interval }
 import ./orbit { Planet }
+import ./roots { boundary }
 import ./rotation { Rotation }
 import ./silhouette { light_tolerance }
 import ./transit { Transit, split_at_contacts, transit_step }

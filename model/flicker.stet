@@ -1,9 +1,9 @@
 // Adds up what arrives of the star's flicker during one exposure.
 
-import ./calculus { Ramp }
 import ./granulation { Granules }
 import ./interval { Interval }
 import ./pulsation { Pulsation }
+import ./ramp { Ramp }
 import ./setup { Setup }
 
 // Its times are counted from the exposure's start. Each total is in days of the star's full light,

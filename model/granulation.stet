@@ -8,8 +8,8 @@
 
 import random
 import splitmix
-import ./calculus { Ramp }
 import ./interval { Interval }
+import ./ramp { Ramp }
 
 // A Gaussian variation with mean 0. Two instants d days apart are correlated by
 // exp(-d / timescale).

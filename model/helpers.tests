@@ -4,9 +4,12 @@
 import random { Rng }
 import ./chance { Range }
 import ./face { Star }
+import ./interval { Interval }
 import ./limb { LimbDarkening }
 import ./rotation { Rotation, Tilt }
 import ./silhouette { Silhouette }
+
+pub const unit = Interval { start: 0.0, end: 1.0 }
 
 pub const even_limb = LimbDarkening { linear: 0.0, quadratic: 0.0 }
 pub const sunlike_limb = LimbDarkening { linear: 0.4, quadratic: 0.26 }

@@ -5,9 +5,9 @@
 
 import math { pi, tau }
 import vectors { Vec3, vec3 }
-import ./calculus { boundary }
 import ./interval { Interval }
 import ./ring { wrap_angle }
+import ./roots { boundary }
 import ./silhouette { Silhouette }
 
 // A fixed Kepler orbit. Times are in days, and angles in degrees.

@@ -2,9 +2,9 @@
 
 import math { pi, tau }
 import vectors { Vec3, vec3 }
-import ./calculus { zeros }
 import ./interval { Interval }
 import ./ring { Arc, half_width_above, wrap_angle }
+import ./roots { zeros }
 import ./rotation { Parallel, Rotation }
 import ./silhouette { Silhouette }
 import ./spots { Spot }

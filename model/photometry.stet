@@ -1,12 +1,13 @@
 // Works out what each event does to the light of one exposure.
 
-import ./calculus { Ramp, each_point }
 import ./face { Face }
 import ./flare_light { light_received }
 import ./flicker { Flicker }
 import ./history { History }
+import ./integrals { each_point }
 import ./interval { Interval }
 import ./noise { noise_of }
+import ./ramp { Ramp }
 import ./scene { Scene }
 import ./setup { Exposure, Setup }
 import ./share { Cause, Share }

@@ -1,7 +1,7 @@
 // A regular swing in the star's brightness.
 
 import math { pi, tau }
-import ./calculus { Ramp }
+import ./ramp { Ramp }
 
 // At time t, it adds amplitude * cos(2 pi (t - peak_time) / period) of the surface's light.
 pub data Pulsation {

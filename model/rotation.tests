@@ -1,5 +1,5 @@
-import ./calculus { integrate }
 import ./helpers { sunlike_limb, tilted }
+import ./integrals { integrate }
 import ./ring { uncovered }
 
 test "the poles lag behind the equator" {

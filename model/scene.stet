@@ -1,7 +1,7 @@
 // The events that overlap one exposure, made ready for adding up their light.
 
-import ./calculus { split_at }
 import ./crossing { CrossingKind }
+import ./cuts { split_at }
 import ./face { Star }
 import ./flares { Flare }
 import ./history { History }

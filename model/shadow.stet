@@ -2,9 +2,9 @@
 // of a spot is behind it.
 
 import math { pi }
-import ./calculus { boundary }
 import ./interval { Interval }
 import ./ring { Arc }
+import ./roots { boundary }
 import ./rotation { Parallel, Tilt }
 import ./silhouette { Silhouette }
 

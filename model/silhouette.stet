@@ -1,7 +1,8 @@
 // The light that round, dark bodies hide from a star without spots. Lengths are in radii of the
 // star, and measured on the sky from its center.
 
-import ./calculus { integrate_rounded, split_into_bands }
+import ./cuts { split_into_bands }
+import ./integrals { integrate_rounded }
 import ./interval { Interval, times_counted }
 import ./limb { LimbDarkening }
 import ./ring { Arc, half_width_above, uncovered }

@@ -1,10 +1,13 @@
 // Adds up the light that crossing bodies hide over time.
 
-import ./calculus { Ramp, each_step, integrate_abrupt, split_at, zeros }
+import ./cuts { each_step, split_at }
+import ./integrals { integrate_abrupt }
 import ./interval { Interval }
 import ./layers { hidden_by, layers_in }
 import ./limb { LimbDarkening }
 import ./orbit { Orbit, Planet }
+import ./ramp { Ramp }
+import ./roots { zeros }
 import ./silhouette { Silhouette, hidden_light }
 
 // A body, and the time of one of its crossings.

@@ -1,122 +1,21 @@
-// Integrals and roots of functions that have no closed form.
+// Four ways to integrate a function that has no closed form. Choose by what the function may do.
+//
+// - `each_point` is for one that's smooth over a step whose length is known beforehand, as the
+//   spots' light is over time. It's the cheapest, at two values a step, but it doesn't check its
+//   error.
+// - `integrate` is for one that's smooth, but on a scale that isn't known, as a flare's light is.
+//   It takes 15 values or more, and refines until it's within a tolerance.
+// - `integrate_rounded` is `integrate` for one that rises like a square root at its ends, as the
+//   width of a spot or of a planet does across the star's face.
+// - `integrate_abrupt` is for one that may have a corner or a steep rise anywhere, as the light
+//   that a planet hides does over time. It takes 5 values or more.
+//
+// Any of them can step over a narrow feature without noticing. So callers first cut the interval
+// wherever they know of one, by cuts.stet.
 
+import ./cuts { each_step }
 import ./interval { Interval }
-
-// Returns the point between `inside` and `outside` where `is_inside` stops being true. It's never
-// asked about those two.
-pub fn boundary(inside: F64, outside: F64, halvings: Int, is_inside: fn(F64) -> Bool) -> F64 {
-  var yes = inside, no = outside
-  for _ in 0..halvings {
-    middle = (yes + no) / 2.0
-    if is_inside(middle) { yes = middle } else { no = middle }
-  }
-
-  (yes + no) / 2.0
-}
-
-// Returns the places where a smooth function changes sign, however close together they are. It only
-// overlooks a dip that's within the tolerance of zero. There have to be at least four steps to each
-// of the function's waves, so that they show how sharply it can bend.
-pub fn zeros(over: Interval, steps: Size, tolerance: F64, f: fn(F64) -> F64) -> List<F64> {
-  places = List.filled_by(steps + 1, at => over.start + over.length() * F64(at) / F64(steps))
-  values = places.map(place => f(place))
-  if values.all(value => value.abs() <= tolerance) { return [] }
-
-  // A parabola strays from a straight line across a step by an eighth of its second difference.
-  // Twice that allows for sharper bends between the places.
-  var sag = 0.0
-  for at in 1..steps {
-    sag = max(sag, (values[at - 1] - 2.0 * values[at] + values[at + 1]).abs() / 4.0)
-  }
-
-  var found = List<F64>()
-  for at in 0..steps {
-    step = Interval { start: places[at], end: places[at + 1] }
-    add_zeros(edit found, step, (values[at], values[at + 1]), sag, tolerance, f)
-  }
-
-  found
-}
-
-// Halves a step until the function is straight in it, or can't reach zero. `sag` is how far it may
-// stray from the straight line between its values at the ends.
-fn add_zeros(
-  edit found: List<F64>,
-  step: Interval,
-  ends: (F64, F64),
-  sag: F64,
-  tolerance: F64,
-  f: fn(F64) -> F64,
-) {
-  (first, last) = ends
-  changes_sign = (first < 0.0) != (last < 0.0)
-  if sag > tolerance and (changes_sign or min(first.abs(), last.abs()) <= sag) {
-    (middle, value) = (step.middle(), f(step.middle()))
-
-    // allow(may-not-terminate): each halving quarters the sag, which soon falls to the tolerance.
-    add_zeros(edit found, Interval { ..step, end: middle }, (first, value), sag / 4.0, tolerance, f)
-    add_zeros(
-      edit found,
-      Interval { ..step, start: middle },
-      (value, last),
-      sag / 4.0,
-      tolerance,
-      f,
-    )
-  } else if changes_sign {
-    found.push(step.start + step.length() * first / (first - last))
-  }
-}
-
-// Cuts an interval at those of the marks that are inside it.
-pub fn split_at(whole: Interval, marks: [F64]) -> List<Interval> {
-  var ends = marks.filter(mark => whole.start < mark < whole.end)
-  ends.sort()
-  ends.dedup()
-  ends.push(whole.end)
-  List.filled_by(ends.size, at => Interval {
-    start: if at == 0 { whole.start } else { ends[at - 1] },
-    end: ends[at],
-  })
-}
-
-// A band this thin has no more than a hundred-millionth of the star's light.
-const least_band = 5e-9
-
-// Cuts an interval of latitudes or radii into bands for an integral. Marks that only rounding
-// tells apart count as one, since the thinnest band costs as much as any other.
-pub fn split_into_bands(whole: Interval, marks: [F64]) -> List<Interval> {
-  var kept = List<F64>()
-  for mark in marks.sorted() {
-    if (kept.last() else whole.start) + least_band < mark < whole.end - least_band {
-      kept.push(mark)
-    }
-  }
-
-  split_at(whole, kept)
-}
-
-// Visits an interval in equal steps, none of them longer than `longest`.
-pub fn each_step(whole: Interval, longest: F64, visit: fn(Interval)) {
-  count = max((whole.length() / longest).ceil(), 1.0).to_int() else panic("a step has no length")
-  var start = whole.start
-  for done in 1..=count {
-    end = if done == count {
-      whole.end
-    } else {
-      whole.start + whole.length() * F64(done) / F64(count)
-    }
-
-    visit(Interval { start, end })
-    start = end
-  }
-}
-
-// A straight line that stands in for a function over a short stretch, and has the same integral.
-// It's `rise` higher at the end than at the start.
-pub data Ramp { over: Interval, mean: F64, rise: F64 }
-
-pub fn Ramp.at(self, x: F64) -> F64 { @mean + @rise * ((x - @over.middle()) / @over.length()) }
+import ./ramp { Ramp }
 
 // Visits points and weights for integrating something that's smooth over each step, by the
 // two-point Gauss rule. The weights add up to the interval's length. `follow` gets a ramp for each
