@@ -1,6 +1,6 @@
 // Four ways to integrate a function that has no closed form. Choose by what the function may do.
 //
-// - `each_point` is for one that's smooth over a step whose length is known beforehand, as the
+// - `TwoPoints` is for one that's smooth over a step whose length is known beforehand, as the
 //   spots' light is over time. It's the cheapest, at two values a step, but it doesn't check its
 //   error.
 // - `integrate` is for one that's smooth, but on a scale that isn't known, as a flare's light is.
@@ -13,25 +13,22 @@
 // Any of them can step over a narrow feature without noticing. So callers first cut the interval
 // wherever they know of one, by cuts.stet.
 
-import ./cuts { each_step }
 import ./interval { Interval }
 import ./ramp { Ramp }
 
-// Visits points and weights for integrating something that's smooth over each step, by the
-// two-point Gauss rule. The weights add up to the interval's length. `follow` gets a ramp for each
-// step, through the values that `visit` returned.
-pub fn each_point(
-  whole: Interval,
-  longest_step: F64,
-  visit: fn(F64, F64) -> F64,
-  follow: fn(Ramp),
-) {
-  each_step(whole, longest_step, step => {
-    half = step.length() / 2.0
-    early = visit(step.middle() - half / 3.0.sqrt(), half)
-    late = visit(step.middle() + half / 3.0.sqrt(), half)
-    follow(Ramp { over: step, mean: (early + late) / 2.0, rise: (late - early) * 3.0.sqrt() })
-  })
+// The two-point Gauss rule for one step, which is exact for a cubic. The integral is the weight
+// times the value at `early`, plus the weight times the value at `late`.
+pub data TwoPoints { step: Interval, early: F64, late: F64, weight: F64 }
+
+pub fn TwoPoints.new(step: Interval) -> TwoPoints {
+  half = step.length() / 2.0
+  offset = half / 3.0.sqrt()
+  TwoPoints { step, early: step.middle() - offset, late: step.middle() + offset, weight: half }
+}
+
+// Returns the ramp that has these values at the two points.
+pub fn TwoPoints.ramp(self, at_early: F64, at_late: F64) -> Ramp {
+  Ramp { over: @step, mean: (at_early + at_late) / 2.0, rise: (at_late - at_early) * 3.0.sqrt() }
 }
 
 // The 15-point Kronrod rule on -1 to 1, and the 7-point Gauss rule that shares its points. Each row

@@ -1,4 +1,5 @@
 import math { pi }
+import ./cuts { each_step }
 import ./helpers { unit }
 
 test "one panel is exact for a polynomial" {
@@ -37,15 +38,11 @@ test "half a circle takes one panel" {
 
 test "the points of each step are exact for a cubic" {
   var total = 0.0
-  each_point(
-    unit,
-    each(0.3, 1.0, F64.infinity()),
-    (x, weight) => {
-      total += weight * x.powi(3)
-      x.powi(3)
-    },
-    _ => {},
-  )
+  each_step(unit, each(0.3, 1.0, F64.infinity()), step => {
+    points = TwoPoints(step)
+    total += points.weight * (points.early.powi(3) + points.late.powi(3))
+  })
+
   expect total.is_near(0.25, 1e-15)
 }
 
@@ -65,7 +62,11 @@ fn expect_to_follow(ramps: [Ramp], f: fn(F64) -> F64, tolerance: F64) {
 
 test "the ramps of even steps follow a curve, and have its integral" {
   var ramps = List<Ramp>()
-  each_point(unit, 0.01, (x, _) => x * x, ramp => ramps.push(ramp))
+  each_step(unit, 0.01, step => {
+    points = TwoPoints(step)
+    ramps.push(points.ramp(points.early * points.early, points.late * points.late))
+  })
+
   expect_to_follow(ramps, x => x * x, 2e-5)
   expect ramps.sum(ramp => ramp.mean * ramp.over.length()).is_near(1.0 / 3.0, 1e-15)
 }

@@ -1,10 +1,11 @@
 // Works out what each event does to the light of one exposure.
 
+import ./cuts { each_step }
 import ./face { Face }
 import ./flare_light { light_received }
 import ./flicker { Flicker }
 import ./history { History }
-import ./integrals { each_point }
+import ./integrals { TwoPoints }
 import ./interval { Interval }
 import ./noise { noise_of }
 import ./ramp { Ramp }
@@ -63,24 +64,23 @@ fn add_spots(edit totals: Totals, edit flicker: Flicker, scene: Scene) {
   }
 
   var losses = List.filled(scene.spots.size, 0.0)
-  scene.each_smooth_part((part, step, positions) => {
+  scene.each_smooth_part((part, longest_step, positions) => {
     alive = positions.map(at => scene.spots[at])
-    each_point(
-      part,
-      step,
-      (instant, weight) => {
-        face = Face(scene.star, alive, instant)
-        var left = 1.0
-        for at, position in positions {
-          loss = face.spot_loss(at)
-          losses[position] += weight * loss
-          left -= loss
-        }
+    each_step(part, longest_step, step => {
+      points = TwoPoints(step)
+      (early, late) = (Face(scene.star, alive, points.early), Face(scene.star, alive, points.late))
 
-        left
-      },
-      left => flicker.add(left),
-    )
+      var left_early = 1.0, left_late = 1.0
+      for at, position in positions {
+        (early_loss, late_loss) = (early.spot_loss(at), late.spot_loss(at))
+        losses[position] += points.weight * early_loss
+        losses[position] += points.weight * late_loss
+        left_early -= early_loss
+        left_late -= late_loss
+      }
+
+      flicker.add(points.ramp(left_early, left_late))
+    })
   })
 
   for at, loss in losses { totals.push((:spot(at), -loss)) }
