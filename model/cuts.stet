@@ -14,17 +14,12 @@ pub fn split_at(whole: Interval, marks: [F64]) -> List<Interval> {
   })
 }
 
-// A band this thin has no more than a hundred-millionth of the star's light.
-const least_band = 5e-9
-
-// Cuts an interval of latitudes or radii into bands for an integral. Marks that only rounding
-// tells apart count as one, since the thinnest band costs as much as any other.
-pub fn split_into_bands(whole: Interval, marks: [F64]) -> List<Interval> {
+// Cuts an interval into bands for an integral. Marks that are within `thinnest` of each other count
+// as one, since a thin band costs as much as any other.
+pub fn split_into_bands(whole: Interval, marks: [F64], thinnest: F64) -> List<Interval> {
   var kept = List<F64>()
   for mark in marks.sorted() {
-    if (kept.last() else whole.start) + least_band < mark < whole.end - least_band {
-      kept.push(mark)
-    }
+    if (kept.last() else whole.start) + thinnest < mark < whole.end - thinnest { kept.push(mark) }
   }
 
   split_at(whole, kept)

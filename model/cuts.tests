@@ -1,3 +1,4 @@
+import ./accuracy { least_band }
 import ./helpers { unit }
 
 test "marks may be unsorted, repeated or outside" {
@@ -6,7 +7,7 @@ test "marks may be unsorted, repeated or outside" {
 }
 
 test "marks that only rounding tells apart make no band of their own" {
-  bands = split_into_bands(unit, [0.5 + 1e-15, 1.0 - 1e-15, 0.5, 1e-15, 0.500001, 7.0])
+  bands = split_into_bands(unit, [0.5 + 1e-15, 1.0 - 1e-15, 0.5, 1e-15, 0.500001, 7.0], least_band)
   expect bands.map(band => (band.start, band.end)) == [(0.0, 0.5), (0.5, 0.500001), (0.500001, 1.0)]
 }
 

@@ -5,7 +5,8 @@
 // them all.
 
 import vectors { Vec3, vec3 }
-import ./patch { Patch, edge_tolerance }
+import ./accuracy { edge_tolerance }
+import ./patch { Patch }
 import ./ring { Arc, half_width_above }
 import ./roots { zeros }
 import ./rotation { Tilt }

@@ -1,5 +1,6 @@
 // The spotted face of the star at one instant.
 
+import ./accuracy { least_band, light_tolerance }
 import ./cuts { each_step, split_into_bands }
 import ./edges { abrupt_latitudes }
 import ./integrals { integrate_rounded }
@@ -9,7 +10,7 @@ import ./patch { Patch }
 import ./ring { Arc, uncovered }
 import ./rotation { Parallel, Rotation, Tilt }
 import ./shadow { Shadow, hidden_latitudes }
-import ./silhouette { Silhouette, hidden_light, light_tolerance }
+import ./silhouette { Silhouette, hidden_light }
 import ./spots { Spot }
 
 pub data Star {
@@ -107,8 +108,9 @@ fn Face.loss_within(
   var lag = patch.lag.abs()
   for other in earlier { lag = max(lag, other.lag.abs()) }
 
+  marks = abrupt_latitudes(patch, earlier, bodies, @tilt)
   var light = 0.0
-  for band in split_into_bands(latitudes, abrupt_latitudes(patch, earlier, bodies, @tilt)) {
+  for band in split_into_bands(latitudes, marks, least_band) {
     each_step(band, max_slide / lag, step => {
       light += integrate_rounded(step, light_tolerance, latitude => {
         parallel = @tilt.parallel(latitude)

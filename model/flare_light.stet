@@ -1,6 +1,7 @@
 // How much of a flare's light reaches the observer.
 
 import vectors { Vec2, vec2 }
+import ./accuracy { light_tolerance }
 import ./cuts { each_step, split_at }
 import ./flares { Flare }
 import ./integrals { integrate }
@@ -8,7 +9,6 @@ import ./interval { Interval }
 import ./orbit { Planet }
 import ./roots { boundary }
 import ./rotation { Rotation }
-import ./silhouette { light_tolerance }
 import ./transit { Transit, split_at_contacts, transit_step }
 
 fn is_behind(flare: Flare, rotation: Rotation, planet: Planet, days: F64) -> Bool {

@@ -11,7 +11,7 @@
 //   that a planet hides does over time. It takes 5 values or more.
 //
 // Any of them can step over a narrow feature without noticing. So callers first cut the interval
-// wherever they know of one, by cuts.stet.
+// wherever they know of one, by cuts.stet. The tolerances that they pass are in accuracy.stet.
 
 import ./interval { Interval }
 import ./ramp { Ramp }

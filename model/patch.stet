@@ -2,6 +2,7 @@
 
 import math { pi, tau }
 import vectors { Vec3, vec3 }
+import ./accuracy { edge_tolerance }
 import ./interval { Interval }
 import ./ring { Arc, half_width_above, wrap_angle }
 import ./roots { zeros }
@@ -89,10 +90,6 @@ pub fn Patch.depth(self, place: Vec3<F64>) -> F64 {
   forward = point.x * longitude.sin() + point.z * longitude.cos()
   point.y * middle.height + forward * middle.radius - @cos_radius
 }
-
-// Edges that cross by less than this, in a measure such as the depth, have next to no light between
-// them.
-pub const edge_tolerance = 1e-8
 
 // Returns the places on the sky where a measure of another shape changes sign along its edge. `lag`
 // is that shape's, which is 0 unless it's sheared too.

@@ -3,6 +3,7 @@
 
 import math { pi, tau }
 import vectors { Vec3, vec3 }
+import ./accuracy { steps_per_turn }
 import ./interval { Interval }
 import ./limb { LimbDarkening }
 import ./ring { Arc, half_width_above }
@@ -20,9 +21,6 @@ pub data Rotation {
 pub fn Rotation.rate(self, latitude: F64) -> F64 {
   tau / @period * (1.0 - @shear * latitude.sin().powi(2))
 }
-
-// Enough for an error of under a millionth of the star's light as a spot goes over the edge.
-const steps_per_turn = 200.0
 
 // Returns the longest step of time that follows the turning closely.
 pub fn Rotation.step(self) -> F64 { @period / max(1.0, 1.0 - @shear) / steps_per_turn }

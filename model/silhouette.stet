@@ -1,14 +1,12 @@
 // The light that round, dark bodies hide from a star without spots. Lengths are in radii of the
 // star, and measured on the sky from its center.
 
+import ./accuracy { least_band, light_tolerance }
 import ./cuts { split_into_bands }
 import ./integrals { integrate_rounded }
 import ./interval { Interval, times_counted }
 import ./limb { LimbDarkening }
 import ./ring { Arc, half_width_above, uncovered }
-
-// The error that's aimed for in each integral over the star's face, as a part of all its light.
-pub const light_tolerance = 1e-8
 
 // A body's outline on the sky.
 pub data Silhouette { x: F64, y: F64, radius: F64 }
@@ -87,7 +85,7 @@ pub fn hidden_light(limb: LimbDarkening, body: Silhouette, nearer: [Silhouette])
 
   touching = nearer.filter(other => other.touches(body))
   others = touching.map(other => other.polar())
-  bands = split_into_bands(rings, abrupt_rings(touching + [body]))
+  bands = split_into_bands(rings, abrupt_rings(touching + [body]), least_band)
   bands.sum(band => integrate_rounded(band, light_tolerance, ring => {
     angle = hidden_parts(own, others, ring).sum(part => part.length())
     angle * ring * limb.brightness((1.0 - ring * ring).sqrt())

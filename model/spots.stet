@@ -2,6 +2,7 @@
 
 part proofs/spots
 
+import ./accuracy { steps_per_stage }
 import ./all_time { in_all_time, max_cell }
 import ./chance { Arrivals, Range }
 import ./interval { Interval }
@@ -31,9 +32,6 @@ pub fn Spot.growth(self, time: F64) -> F64 {
 
 // Returns the times at which its growth changes abruptly.
 pub fn Spot.turning_points(self) -> List<F64> { [@life.start, @peak_time, @life.end] }
-
-// Enough to follow a spot that grows or decays faster than the star turns.
-const steps_per_stage = 50.0
 
 // Returns the longest step that follows its growth closely, in a time between two turning points.
 pub fn Spot.step(self, time: Interval) -> F64 {

@@ -1,5 +1,6 @@
 // Adds up the light that crossing bodies hide over time.
 
+import ./accuracy { mean_tolerance, steps_per_transit }
 import ./cuts { each_step, split_at }
 import ./integrals { integrate_abrupt }
 import ./interval { Interval }
@@ -32,13 +33,6 @@ pub fn Transit.covers_star(self, time: Interval) -> Bool {
       and body.distance_to(0.0, 0.0) + 1.0 <= body.radius
   })
 }
-
-// Enough to notice a planet pass over a spot or another planet. Within a step, the integral closes
-// in on whatever is quicker, such as a giant covering the star.
-const steps_per_transit = 100.0
-
-// The error that's aimed for in the mean over a step, as a part of the star's light.
-const mean_tolerance = 5e-7
 
 // Returns the longest step of time that follows all of these transits.
 pub fn transit_step(transits: [Transit]) -> F64 {
