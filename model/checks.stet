@@ -228,7 +228,10 @@ fn check_total(name: Str, amplitudes: [F64], limit: F64) fails Problem {
 
     // Decimals that add up to the limit may come to a little more as doubles, with each addition.
     if not total <= limit * (1.0 + F64(at) * F64.epsilon()) {
-      error = total * F64(at + 2) * F64.epsilon() / 2.0
+      // Each rounding is up to half an epsilon of the total. There's one for each of the `at`
+      // additions, one for all of the caller's decimals together, and one for the tidied decimal.
+      roundings = at + 2
+      error = total * F64(roundings) * F64.epsilon() / 2.0
       sum = without_dust(total, error, rounded => rounded > limit)
       fail Problem {
         field: "{name}[{at}].amplitude",

@@ -24,9 +24,9 @@ pub fn abrupt_latitudes(
   for at, other in earlier { points.append(corners(other, earlier[..at], bodies)) }
 
   for at, body in bodies {
-    points.append(turning_points(body, tilt))
+    points.append(outline_extremes(body, tilt))
     for other in bodies[..at] {
-      points.extend(body.crossings_with(other).map(((x, y)) => surface_at(x, y)))
+      points.extend(body.intersections_with(other).map(((x, y)) => surface_at(x, y)))
     }
   }
 
@@ -65,7 +65,7 @@ const outline_steps = 16
 
 // Returns the points where the part of a body's outline that's on the star ends, or is furthest
 // north or south of its neighbors.
-fn turning_points(body: Silhouette, tilt: Tilt) -> List<Vec3<F64>> {
+fn outline_extremes(body: Silhouette, tilt: Tilt) -> List<Vec3<F64>> {
   distance = body.distance_to(0.0, 0.0)
   level = distance * distance + body.radius * body.radius - 1.0
   on_star = Arc {

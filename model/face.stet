@@ -10,7 +10,7 @@ import ./patch { Patch }
 import ./ring { Arc, uncovered }
 import ./rotation { Parallel, Rotation, Tilt }
 import ./shadow { Shadow, hidden_latitudes }
-import ./silhouette { Silhouette, hidden_light }
+import ./silhouette { Silhouette, clear_light_behind }
 import ./spots { Spot }
 
 pub data Star {
@@ -42,9 +42,9 @@ pub fn Face.spot_loss(self, at: Size) -> F64 {
 
 // Returns the part of the star's light that a body hides, apart from what the nearer ones do. Light
 // that a spot has already taken isn't there to be hidden, so the dip is shallower over one.
-pub fn Face.hidden_light(self, body: Silhouette, nearer: [Silhouette]) -> F64 {
+pub fn Face.spotted_light_behind(self, body: Silhouette, nearer: [Silhouette]) -> F64 {
   // The two are added up along different rings, so over a black spot they don't cancel exactly.
-  max(hidden_light(@star.limb, body, nearer) - @spot_loss_behind(body, nearer), 0.0)
+  max(clear_light_behind(@star.limb, body, nearer) - @spot_loss_behind(body, nearer), 0.0)
 }
 
 fn Face.spot_loss_behind(self, body: Silhouette, nearer: [Silhouette]) -> F64 {

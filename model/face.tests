@@ -127,22 +127,25 @@ test "a planet inside a spot hides only the light that the spot has left" {
     [spot_at(0.0, 0.0, 30.0), spot_at(5.0, 5.0, 6.0)],
     0.0,
   )
-  expect face.hidden_light(disk(0.1, 0.15, 0.1), []).is_near(0.01 * contrast, 1e-8)
+  expect face.spotted_light_behind(disk(0.1, 0.15, 0.1), []).is_near(0.01 * contrast, 1e-8)
 
   // A small planet in front of it takes its own part of that.
   small = disk(0.12, 0.161, 0.004)
-  expect face.hidden_light(disk(0.1, 0.15, 0.1), [small])
+  expect face.spotted_light_behind(disk(0.1, 0.15, 0.1), [small])
     .is_near((0.01 - 0.000016) * contrast, 1e-7)
 }
 
 test "a spot that's wholly behind a planet is darkened only once" {
   face = Face(even_star, [spot_at(0.0, 0.0, 3.0)], 0.0)
-  expect (face.spot_loss(0) + face.hidden_light(disk(0.02, 0.0, 0.1), [])).is_near(0.01, 1e-9)
+  expect (face.spot_loss(0) + face.spotted_light_behind(disk(0.02, 0.0, 0.1), [])).is_near(
+    0.01,
+    1e-9,
+  )
 }
 
 test "a spot on the far side makes no difference to a planet" {
   face = Face(even_star, [spot_at(0.0, 120.0, 29.0)], 0.0)
-  expect face.hidden_light(disk(0.85, 0.0, 0.1), []).is_near(0.01, 1e-9)
+  expect face.spotted_light_behind(disk(0.85, 0.0, 0.1), []).is_near(0.01, 1e-9)
 }
 
 test "a planet hides what a plain picture says" (
@@ -165,7 +168,7 @@ test "a planet hides what a plain picture says" (
   })
 
   // The margin is for the picture's coarse points.
-  expect Face(star, spots, 3.0).hidden_light(body, [nearer]).is_near(expected, 2e-5)
+  expect Face(star, spots, 3.0).spotted_light_behind(body, [nearer]).is_near(expected, 2e-5)
 }
 
 test "a body that covers the star leaves no light, however spotted it is" (
@@ -174,7 +177,7 @@ test "a body that covers the star leaves no light, however spotted it is" (
   shear: Tens,
 ) {
   (star, spots) = (star_with(tilt, shear), spots_at(places))
-  hidden = Face(star, spots, 0.0).hidden_light(disk(0.2, 0.1, 2.0), [])
+  hidden = Face(star, spots, 0.0).spotted_light_behind(disk(0.2, 0.1, 2.0), [])
   expect (hidden + total_loss(star, spots, 0.0)).is_near(1.0, 5e-7)
 }
 
@@ -235,7 +238,7 @@ fn expect_each_patch_to_be_charged_once(inclination: F64, shapes: [Round]) {
   face =
     Face(Star { limb: sunlike_limb, rotation: Rotation { period: 10.0, inclination } }, spots, 0.0)
   charged = List.filled_by(spots.size, at => face.spot_loss(at))
-    + List.filled_by(bodies.size, at => face.hidden_light(bodies[at], bodies[..at]))
+    + List.filled_by(bodies.size, at => face.spotted_light_behind(bodies[at], bodies[..at]))
   for at, light in light_under(sunlike_limb, shapes) { expect charged[at].is_near(light, 5e-7) }
 }
 
@@ -273,7 +276,8 @@ test "a body that grazes a sheared spot isn't charged for what the spot has take
   depth = by_ratio(edit rng, 1e-4, 0.02)
   for radius in [distances[0] + depth, distances[distances.size - 1] - depth] {
     body = disk(x, y, radius)
-    spared = Face(star, [], 0.0).hidden_light(body, []) - face.hidden_light(body, [])
+    spared =
+      Face(star, [], 0.0).spotted_light_behind(body, []) - face.spotted_light_behind(body, [])
     expect spared.is_near(area_within(outline, x, y, radius) / pi, 5e-7)
   }
 }

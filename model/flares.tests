@@ -20,7 +20,7 @@ fn during(seed: u64, start: F64, end: F64, spots: [Spot]) -> List<Flare> {
   active.eruptions_during(seed, Interval { start, end }).map(each => each.flare(spots, turning))
 }
 
-test "a flare rises fast, fades slowly, and is about as wide as it says" {
+test "a flare rises fast and fades slowly, and is above half its height for about 0.9 widths" {
   flare = Flare { peak_time: 0.0, width: 2.0, amplitude: 3.0, latitude: 0.0, longitude: 0.0 }
   expect 0.0 < flare.brightness(-2.0) < 0.02 and 0.0 < flare.brightness(80.0) < 2e-5
   expect flare.brightness(0.0).is_near(3.0, 0.03)

@@ -74,11 +74,23 @@ pub fn Orbit.position(self, time: F64) -> Vec3<F64> {
   vec3(x * turn.cos() - y * turn.sin(), x * turn.sin() + y * turn.cos(), forward * tilt.sin())
 }
 
-// Returns about how far rounding may move the position. That grows with the body's top speed, and
-// with each turn from its transit time.
+// How far rounding may move a body along its orbit, in radians of mean anomaly. The arithmetic of
+// `position` leaves about 1e-15. This is a hundred times that, so that twins aren't taken to
+// pass each other, which would only waste time.
+const rounding_in_position = 1e-13
+
+// Each turn from the transit time adds about this, since the count of turns is a double too, and a
+// turn is 2 pi radians. It has no such margin, because over thousands of turns that would hide a
+// real lead of one planet over another.
+const rounding_per_turn = 1e-15
+
+// Returns about how far rounding may move the position, in radii of the star.
 pub fn Orbit.rounding(self, time: F64) -> F64 {
   turns = (time - @transit_time).abs() / @period
-  @semi_major_axis / (1.0 - @eccentricity) * (1e-13 + 1e-15 * turns)
+
+  // Even at its top speed, the body goes no further than this in a radian of mean anomaly.
+  per_radian = @semi_major_axis / (1.0 - @eccentricity)
+  per_radian * (rounding_in_position + rounding_per_turn * turns)
 }
 
 // A dark body on an orbit, which has to stay clear of the star's surface.

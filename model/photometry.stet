@@ -104,7 +104,8 @@ fn add_transits(edit totals: Totals, edit flicker: Flicker, scene: Scene) {
       scene.transits,
       part,
       longest_step,
-      (instant, body, nearer) => Face(scene.star, alive, instant).hidden_light(body, nearer),
+      (instant, body, nearer) => Face(scene.star, alive, instant)
+        .spotted_light_behind(body, nearer),
       ramp => flicker.subtract(ramp),
     )
     for at, loss in hidden { losses[at] += loss }

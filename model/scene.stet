@@ -70,7 +70,7 @@ fn eclipse_of(neighbor: Neighbor, kind: CrossingKind) -> Eclipse {
 // Visits each part with the longest step that follows the star's face closely in it, and the
 // positions of the spots that are alive in it.
 pub fn Scene.each_smooth_part(self, visit: fn(Interval, F64, [Int])) {
-  for part in split_at(@time, @spots.flat_map(spot => spot.turning_points())) {
+  for part in split_at(@time, @spots.flat_map(spot => spot.stage_times())) {
     positions = List.filled_by(@spots.size, at => at).filter(at => @spots[at].life.overlaps(part))
     step = positions.map(at => min(@spots[at].step(part), @star.rotation.step())).min()
     visit(part, step else F64.infinity(), positions)

@@ -20,7 +20,7 @@ pub fn Silhouette.touches(self, other: Silhouette) -> Bool {
 }
 
 // Returns the two points where the outlines cross, if they do.
-pub fn Silhouette.crossings_with(self, other: Silhouette) -> List<(F64, F64)> {
+pub fn Silhouette.intersections_with(self, other: Silhouette) -> List<(F64, F64)> {
   apart = @distance_to(other.x, other.y)
   if not (@radius - other.radius).abs() < apart < @radius + other.radius { return [] }
 
@@ -66,15 +66,16 @@ fn abrupt_rings(bodies: [Silhouette]) -> List<F64> {
     rings.extend([(distance - a.radius).abs(), distance + a.radius])
 
     for b in bodies[..at] {
-      rings.extend(a.crossings_with(b).map(((x, y)) => x.hypot(y)))
+      rings.extend(a.intersections_with(b).map(((x, y)) => x.hypot(y)))
     }
   }
 
   rings
 }
 
-// Returns the part of the star's light that a body hides, apart from what the nearer ones do.
-pub fn hidden_light(limb: LimbDarkening, body: Silhouette, nearer: [Silhouette]) -> F64 {
+// Returns the part of the star's light that a body hides, apart from what the nearer ones do, if
+// the surface is clear of spots. `Face.spotted_light_behind` allows for those.
+pub fn clear_light_behind(limb: LimbDarkening, body: Silhouette, nearer: [Silhouette]) -> F64 {
   own = body.polar()
   rings = Interval {
     start: max(own.distance - own.radius, 0.0),

@@ -4,14 +4,14 @@ import ./plain { lens_area }
 
 fn hidden_by_all(limb: LimbDarkening, bodies: [Silhouette]) -> F64 {
   var total = 0.0
-  for at, body in bodies { total += hidden_light(limb, body, bodies[..at]) }
+  for at, body in bodies { total += clear_light_behind(limb, body, bodies[..at]) }
   total
 }
 
 test "an evenly lit disk loses the area that's covered" {
   radius = each(0.01, 0.1, 0.5, 1.0, 3.0)
   apart = each(0.0, 0.1, 0.5, 0.9, 0.995, 1.0, 1.05, 2.5, 5.0)
-  hidden = hidden_light(even_limb, disk(0.6 * apart, -0.8 * apart, radius), [])
+  hidden = clear_light_behind(even_limb, disk(0.6 * apart, -0.8 * apart, radius), [])
   expect hidden.is_near(lens_area(1.0, radius, apart) / pi, 1e-9)
 }
 
@@ -24,7 +24,7 @@ test "a body at the center hides what the darkening law says" {
     + 0.92 * (1.0 - mu.powi(3)) / 3.0
     - 0.26 * (1.0 - mu.powi(4)) / 4.0
   whole = 0.34 / 2.0 + 0.92 / 3.0 - 0.26 / 4.0
-  expect hidden_light(sunlike_limb, disk(0.0, 0.0, radius), []).is_near(inside / whole, 1e-9)
+  expect clear_light_behind(sunlike_limb, disk(0.0, 0.0, radius), []).is_near(inside / whole, 1e-9)
 }
 
 test "a patch hidden by two planets is darkened only once" {
@@ -37,7 +37,7 @@ test "a patch hidden by two planets is darkened only once" {
 
 test "a planet exactly behind its twin hides nothing more" {
   twin = disk(-0.7, 0.65, 0.1)
-  expect hidden_light(sunlike_limb, twin, [twin]) == 0.0
+  expect clear_light_behind(sunlike_limb, twin, [twin]) == 0.0
 }
 
 test "bodies that cover the whole star hide exactly all of its light" {

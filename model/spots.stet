@@ -30,10 +30,10 @@ pub fn Spot.growth(self, time: F64) -> F64 {
   }
 }
 
-// Returns the times at which its growth changes abruptly.
-pub fn Spot.turning_points(self) -> List<F64> { [@life.start, @peak_time, @life.end] }
+// Returns the times that begin and end its two stages, growth and decay.
+pub fn Spot.stage_times(self) -> List<F64> { [@life.start, @peak_time, @life.end] }
 
-// Returns the longest step that follows its growth closely, in a time between two turning points.
+// Returns the longest step that follows its growth closely, in a time within one stage.
 pub fn Spot.step(self, time: Interval) -> F64 {
   stage = if time.start < @peak_time { @peak_time - @life.start } else { @life.end - @peak_time }
 

@@ -9,7 +9,7 @@ import ./limb { LimbDarkening }
 import ./orbit { Orbit, Planet }
 import ./ramp { Ramp }
 import ./roots { zeros }
-import ./silhouette { Silhouette, hidden_light }
+import ./silhouette { Silhouette, clear_light_behind }
 
 // A body, and the time of one of its crossings.
 pub data Transit {
@@ -110,7 +110,7 @@ pub fn hidden_from_steady_star(transit: Transit, limb: LimbDarkening, span: Inte
     [transit],
     span,
     longest_step: F64.infinity(),
-    light_behind: (_, body, nearer) => hidden_light(limb, body, nearer),
+    light_behind: (_, body, nearer) => clear_light_behind(limb, body, nearer),
     follow: _ => {},
   )[0]
 }

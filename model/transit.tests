@@ -18,7 +18,7 @@ fn means(transits: [Transit], start: F64, end: F64) -> List<F64> {
     transits,
     Interval { start, end },
     F64.infinity(),
-    (_, body, nearer) => hidden_light(even_limb, body, nearer),
+    (_, body, nearer) => clear_light_behind(even_limb, body, nearer),
     _ => {},
   ).map(total => total / (end - start))
 }
