@@ -1,58 +1,18 @@
 // Replays stars by placing the spots from their truths, and checks that long lists stay quick.
-#include <math.h>
-#include <stdio.h>
-#include <stdlib.h>
 #include <string.h>
-#include <time.h>
 
-#include "starspot.h"
+#include "support.h"
 
-static void require(bool is_true, const char *what) {
-  if (is_true) return;
-  printf("FAILED: %s\n", what);
-  exit(1);
-}
-
-// Takes an exposure on each of the days, or on every so many, and counts the processor time.
-static starspot_Observation observe(starspot_Setup setup, size_t days, size_t apart, double *seconds) {
-  size_t count = (days - 1) / apart + 1;
-  starspot_Exposure *schedule = calloc(count, sizeof *schedule);
-  require(schedule, "there's memory for the schedule");
-  for (size_t at = 0; at < count; at++) schedule[at].time = (starspot_Interval){at * apart, at * apart + 0.02};
-
-  clock_t began = clock();
-  starspot_SystemOrProblem system = starspot_System_new(&setup);
-  require(system.kind == starspot_SystemOrProblem_ok, "the setup is accepted");
-  starspot_ObservationOrProblem seen =
-      starspot_System_observe(&system.ok, (starspot_ExposureSlice){schedule, count}, 0);
-  require(seen.kind == starspot_ObservationOrProblem_ok, "the schedule is accepted");
-  *seconds = (double)(clock() - began) / CLOCKS_PER_SEC;
-
-  starspot_drop_System(&system.ok);
-  free(schedule);
-  return seen.ok;
-}
-
-static double seconds_for(starspot_Setup setup, size_t days) {
-  double seconds;
-  starspot_Observation seen = observe(setup, days, 1, &seconds);
-  starspot_drop_Observation(&seen);
-  return seconds;
-}
-
-// A busy machine can slow either call, so this goes by the quickest of up to three tries at each.
-static void require_ratio(const char *what, starspot_Setup setup, size_t days, starspot_Setup usual,
-                          size_t usual_days, double limit) {
-  double seconds = INFINITY, usual_seconds = INFINITY;
-  for (int attempt = 0; attempt < 3; attempt++) {
-    usual_seconds = fmin(usual_seconds, seconds_for(usual, usual_days));
-    seconds = fmin(seconds, seconds_for(setup, days));
-    if (seconds <= limit * usual_seconds) break;
+// Takes an exposure on each of the days, or on every so many.
+static Schedule one_every(size_t apart, size_t days) {
+  Schedule schedule = blank_schedule((days - 1) / apart + 1);
+  for (size_t at = 0; at < schedule.size; at++) {
+    schedule.data[at].time = (starspot_Interval){at * apart, at * apart + 0.02};
   }
-
-  printf("%s: %.2f s against %.2f s.\n", what, seconds, usual_seconds);
-  require(seconds <= limit * usual_seconds, what);
+  return schedule;
 }
+
+enum { TRIES = 3 };
 
 static const starspot_Setup active = {
     .seed = 1,
@@ -69,37 +29,42 @@ static starspot_Setup with_placed(starspot_Setup setup, starspot_Spot *spots, si
 
 static void test_a_century_with_flares(void) {
   enum { DAYS = 36525 };
-  double seconds;
-  starspot_Observation first = observe(active, DAYS, 1, &seconds);
-  require(first.truth.spots.size == 36153, "the century has the spots that it always had");
+  Schedule daily = one_every(1, DAYS);
+  Call drawn = {active, daily};
+  starspot_Observation first = run(drawn);
+  EXPECT(first.truth.spots.size == 36153);  // The seed has always drawn this many.
 
-  starspot_Setup placed = with_placed(active, first.truth.spots.data, first.truth.spots.size);
-  starspot_Observation again = observe(placed, DAYS, 1, &seconds);
-  require(memcmp(first.samples.data, again.samples.data, DAYS * sizeof(starspot_Sample)) == 0,
-          "the replay has the same samples");
+  Call placed = {with_placed(active, first.truth.spots.data, first.truth.spots.size), daily};
+  starspot_Observation again = run(placed);
+  EXPECT(memcmp(first.samples.data, again.samples.data, DAYS * sizeof(starspot_Sample)) == 0);
   starspot_drop_Observation(&again);
 
-  require_ratio("A century's spots placed", placed, DAYS, active, DAYS, 2);
+  expect_time_ratio("A century's spots placed", placed, drawn, 2, TRIES);
   starspot_drop_Observation(&first);
+  free(daily.data);
 }
 
 static void test_a_lifelong_spot(void) {
-  enum { DAYS = 53000, COUNT = 159259 };
+  enum { DAYS = 53000, SPOTS = 159259 };
   starspot_Setup crowded = active;
   crowded.spot_activity.count = 30;
   crowded.flare_activity.per_day = 0;
 
   // The first and last exposures are enough to list all the spots.
-  double seconds;
-  starspot_Observation ends = observe(crowded, DAYS, DAYS - 1, &seconds);
-  require(ends.truth.spots.size == COUNT, "the crowded star has the spots that it always had");
+  Schedule ends = one_every(DAYS - 1, DAYS);
+  starspot_Observation seen = run((Call){crowded, ends});
+  EXPECT(seen.truth.spots.size == SPOTS);  // The seed has always drawn this many.
 
-  static starspot_Spot spots[COUNT + 1];
-  memcpy(spots, ends.truth.spots.data, COUNT * sizeof *spots);
-  starspot_drop_Observation(&ends);
-  spots[COUNT] = (starspot_Spot){.life = {-20, 53001}, .peak_time = 100, .latitude = 80, .radius = 5};
-  require_ratio("One lifelong spot more", with_placed(crowded, spots, COUNT + 1), DAYS,
-                with_placed(crowded, spots, COUNT), DAYS, 4.0 / 3);
+  static starspot_Spot spots[SPOTS + 1];
+  memcpy(spots, seen.truth.spots.data, SPOTS * sizeof *spots);
+  starspot_drop_Observation(&seen);
+  free(ends.data);
+  spots[SPOTS] = (starspot_Spot){.life = {-20, 53001}, .peak_time = 100, .latitude = 80, .radius = 5};
+
+  Schedule daily = one_every(1, DAYS);
+  expect_time_ratio("One lifelong spot more", (Call){with_placed(crowded, spots, SPOTS + 1), daily},
+                    (Call){with_placed(crowded, spots, SPOTS), daily}, 4.0 / 3, TRIES);
+  free(daily.data);
 }
 
 typedef enum { AS_BORN, REVERSED, SHUFFLED } Order;
@@ -136,8 +101,11 @@ static starspot_Setup with_unseen_spots(starspot_Spot *spots, size_t days, Order
 static void test_time_grows_with_the_days(Order order, Lives lives) {
   enum { FEW = 2000, MANY = 16 * FEW };
   static starspot_Spot few[FEW * SPOTS_A_DAY], many[MANY * SPOTS_A_DAY];
-  require_ratio("Sixteen times the days", with_unseen_spots(many, MANY, order, lives), MANY,
-                with_unseen_spots(few, FEW, order, lives), FEW, 40);
+  Call longer = {with_unseen_spots(many, MANY, order, lives), one_every(1, MANY)};
+  Call shorter = {with_unseen_spots(few, FEW, order, lives), one_every(1, FEW)};
+  expect_time_ratio("Sixteen times the days", longer, shorter, 40, TRIES);
+  free(longer.schedule.data);
+  free(shorter.schedule.data);
 }
 
 int main(void) {

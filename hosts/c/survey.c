@@ -1,11 +1,8 @@
 // Observes an active star for a whole mission, in one call and then in pieces on several threads,
 // and checks that the two agree to the bit. usage: survey DAYS EXPOSURES_PER_DAY
 #include <pthread.h>
-#include <stdio.h>
-#include <stdlib.h>
-#include <time.h>
 
-#include "starspot.h"
+#include "support.h"
 
 enum { THREADS = 4 };
 static const double launch = 2454953;
@@ -33,49 +30,40 @@ static const starspot_Setup setup = {
 
 typedef struct {
   const starspot_System *system;
-  starspot_ExposureSlice schedule;
+  Schedule schedule;
   starspot_Observation seen;
-} Job;
+} Piece;
 
-static void require(bool is_true, const char *what) {
-  if (is_true) return;
-  printf("FAILED: %s\n", what);
-  exit(1);
-}
-
-static void *run(void *argument) {
-  Job *job = argument;
-  starspot_ObservationOrProblem seen = starspot_System_observe(job->system, job->schedule, 0);
-  require(seen.kind == starspot_ObservationOrProblem_ok, "the schedule is accepted");
-  job->seen = seen.ok;
+static void *observe_piece(void *argument) {
+  Piece *piece = argument;
+  piece->seen = observe(piece->system, piece->schedule.data, piece->schedule.size);
   return NULL;
 }
 
 int main(int argc, char **argv) {
-  require(argc == 3 && atoi(argv[1]) > 0 && atoi(argv[2]) > 0, "usage: survey DAYS EXPOSURES_PER_DAY");
-  size_t per_day = (size_t)atoi(argv[2]), count = (size_t)atoi(argv[1]) * per_day;
-  starspot_Exposure *schedule = calloc(count, sizeof *schedule);
-  require(schedule, "there's memory for the schedule");
-  for (size_t at = 0; at < count; at++) {
-    schedule[at].time = (starspot_Interval){launch + (double)at / per_day, launch + (double)(at + 1) / per_day};
-    schedule[at].noise = 1e-4;
-    schedule[at].photon_noise = 2e-4;
+  if (argc != 3 || atoi(argv[1]) <= 0 || atoi(argv[2]) <= 0) {
+    fputs("usage: survey DAYS EXPOSURES_PER_DAY\n", stderr);
+    return 1;
   }
 
-  starspot_SystemOrProblem system = starspot_System_new(&setup);
-  require(system.kind == starspot_SystemOrProblem_ok, "the setup is accepted");
+  size_t days = (size_t)atoi(argv[1]), count = days * (size_t)atoi(argv[2]);
+  Schedule schedule = back_to_back(launch, days, count);
+  for (size_t at = 0; at < count; at++) {
+    schedule.data[at].noise = 1e-4;
+    schedule.data[at].photon_noise = 2e-4;
+  }
 
-  Job whole = {.system = &system.ok, .schedule = {schedule, count}};
-  clock_t began = clock();
-  run(&whole);
-  printf("%zu exposures took %.2f s.\n", count, (double)(clock() - began) / CLOCKS_PER_SEC);
+  double seconds;
+  starspot_Observation whole = run_timed((Call){setup, schedule}, &seconds);
+  printf("%zu exposures took %.2f s.\n", count, seconds);
 
-  Job pieces[THREADS];
+  starspot_System system = make(setup);
+  Piece pieces[THREADS];
   pthread_t threads[THREADS];
   for (size_t i = 0; i < THREADS; i++) {
     size_t from = count * i / THREADS, to = count * (i + 1) / THREADS;
-    pieces[i] = (Job){.system = &system.ok, .schedule = {schedule + from, to - from}};
-    require(pthread_create(&threads[i], NULL, run, &pieces[i]) == 0, "a thread starts");
+    pieces[i] = (Piece){.system = &system, .schedule = {schedule.data + from, to - from}};
+    EXPECT(pthread_create(&threads[i], NULL, observe_piece, &pieces[i]) == 0);
   }
 
   size_t compared = 0;
@@ -83,14 +71,14 @@ int main(int argc, char **argv) {
     pthread_join(threads[i], NULL);
     for (size_t at = 0; at < pieces[i].seen.samples.size; at++, compared++) {
       double flux = pieces[i].seen.samples.data[at].flux;
-      require(flux == whole.seen.samples.data[compared].flux, "a piece agrees with the whole");
-      require(0.8 < flux && flux < 1.1, "the flux is plausible");
+      EXPECT(flux == whole.samples.data[compared].flux);
+      EXPECT(0.8 < flux && flux < 1.1);
     }
     starspot_drop_Observation(&pieces[i].seen);
   }
-  require(compared == count, "every exposure has a sample");
+  EXPECT(compared == count);
 
-  starspot_drop_Observation(&whole.seen);
-  starspot_drop_System(&system.ok);
-  free(schedule);
+  starspot_drop_Observation(&whole);
+  starspot_drop_System(&system);
+  free(schedule.data);
 }
