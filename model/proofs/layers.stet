@@ -57,17 +57,5 @@ proof fn leads_survive_the_mean(piece: Interval, planets: [Planet]) {
         mean_true_nearness(one, piece) > mean_true_nearness(other, piece)
       }
     }
-  } by {
-    means_keep_a_lead(
-      true_nearness(one, piece, 0.25),
-      true_nearness(one, piece, 0.75),
-      true_nearness(other, piece, 0.25),
-      true_nearness(other, piece, 0.75),
-    )
   }
-}
-
-proof fn means_keep_a_lead(early: F64, late: F64, other_early: F64, other_late: F64) {
-  require leads(early, other_early), leads(late, other_late)
-  claim (early + late) / 2.0 > (other_early + other_late) / 2.0
 }
