@@ -1,13 +1,26 @@
 # starspot
-A library for C that makes fake stars for testing a planet search. It grows and shears spots, triggers flares, lets the surface flicker, moves planets across the dimmer-edged disk and mixes in a neighboring star. It returns a brightness sample for each exposure, and apart from those, the truth about what caused every dip.
+This is a library for C that makes fake stars for testing a planet search. You describe a star, its planets and when your telescope looks at it. The library grows and shears dark spots, triggers flares, moves the planets across the dimmer-edged disk and mixes in a neighboring star's light. It returns the brightness that the telescope would measure, along with a separate record of what caused every dip. So you can run your search on the first, and mark it against the second.
+
+This page uses a few words in a fixed way.
+
+- A **setup** describes the star, its planets and its neighbor. The library checks it, and makes a **system** from it.
+- An **exposure** is one opening of the shutter, and a **schedule** is a list of them.
+- A **sample** is what one exposure measures. Its **flux** is the mean brightness over the exposure, and is 1 for the unspotted star plus its neighbor.
+- A **crossing** is a planet's transit of the star, or an eclipse of the neighbor or of its companion. Spots, flares and crossings are the **events**.
+- The **flicker** is the star's own wavering. It's made of **granulations**, which are random, and **pulsations**, which are regular.
+- A **share** is what one cause adds to one sample's flux, and is negative if it takes light away. The cause may be an event, a granulation, a pulsation or the noise. The flux is 1 plus its shares.
+- The **truth** is the record that a search isn't shown. It lists the events from the first exposure to the last, gaps included, and each sample's shares.
 
 ## Build it, and try the demo
+You need `stet` and a C compiler. Run these in this folder. The first proves the claims and runs the tests before it builds the library, which takes a few minutes.
 
-    stet release starspot.stet --lib c -o out
-    cc -O2 -iquote out hosts/c/demo.c out/libstarspot.a -pthread -lm -o out/demo
-    out/demo
+```sh
+stet release starspot.stet --lib c -o out
+cc -O2 -iquote out hosts/c/demo.c out/libstarspot.a -pthread -lm -o out/demo
+out/demo
+```
 
-The demo runs a naive search on four weeks of a busy star, and asks the truth what each dip was. `out/demo --csv` prints the light curve, for plotting.
+The demo runs a naive search on four weeks of a busy star, and asks the truth what each dip was. Part of what it prints is below. `out/demo --csv` prints the light curve instead, for plotting.
 
 ```text
    day   depth  true cause
@@ -20,6 +33,8 @@ The demo runs a naive search on four weeks of a busy star, and asks the truth wh
 ```
 
 ## Call it
+This program takes one exposure of a spotted star while a planet crosses it.
+
 ```c
 #include <stdio.h>
 #include "starspot.h"
@@ -53,14 +68,31 @@ int main(void) {
   starspot_drop_System(&system.ok);
 }
 ```
-out/starspot.h describes every field. Times are in days, angles in degrees, and lengths in radii of the star. Spots, flares, planets, granulations, pulsations and the neighbor are off if you leave them zero. **Set both inclinations,** since zero means pole-on for the star and face-on for an orbit.
 
-- **Samples** are averages over their exposures. The flux is 1 for the unspotted star plus its neighbor.
-- **The truth** lists the spots, flares and crossings from the first exposure to the last, gaps included. For each sample it has a *share* for each event that changed it, one for each granulation and pulsation, by its position in the setup, and one for the noise. The flux is 1 plus its shares.
-- **A patch is darkened once,** whichever spots and planets cover it. Where spots overlap, the oldest is charged, and where planets do, the nearest is. Where two planets are equally near, to within rounding, either may be charged for the patch, and which one may change from sample to sample.
-- **Bad input** comes back as a `Problem`, such as `planets[1].orbit.eccentricity` `must be from 0 to 0.99, but is 1.5`. Free it with `starspot_drop_Problem`. The ranges are in model/checks.stet.
-- **Threads** may share a system. A schedule can be cut into pieces, and gives the same samples to the bit.
+Save it as example.c in this folder. Once the library is built, these commands compile it and run it.
 
+```sh
+cc -O2 -iquote out example.c out/libstarspot.a -pthread -lm -o out/example
+out/example
+```
+
+It prints:
+
+```text
+flux 0.98631
+a crossing changed it by -0.01211
+```
+
+out/starspot.h describes every field. Times are in days, angles are in degrees, and lengths are in radii of the star. Spots, flares, planets, granulations, pulsations and the neighbor are off if you leave them zero. **Set the inclination of both the star and each orbit,** since zero means pole-on for the star and face-on for an orbit.
+
+- **A share names its cause by a kind and a position.** For an event, that's a position in the truth's list, and for a granulation or a pulsation, it's one in the setup's. The kinds' numbers are fixed, so you may save them.
+- **A patch is darkened once,** whichever spots and planets cover it. Where spots overlap, the patch goes in the share of the oldest, and where planets do, in that of the nearest. Where two planets are equally near, to within rounding, either may get it, and which one may change from sample to sample.
+- **Bad input comes back as a `Problem`,** which has a field such as `planets[1].orbit.eccentricity` and a reason such as `must be from 0 to 0.99, but is 1.5`. Free it with `starspot_drop_Problem`. The ranges are in model/checks.stet.
+- **Threads may share a system.** A schedule that's cut into pieces gives the same samples, to the bit.
+
+NOTES.md has the finer rules, such as what the physics leaves out.
+
+## Fool a search
 | To fool a search with | Use |
 |-|-|
 | A dip that comes once a turn | `placed_spots`, or `spot_activity` |
@@ -74,7 +106,7 @@ out/starspot.h describes every field. Times are in days, angles in degrees, and 
 
 A flare's `width` is the time scale of the template of Davenport and others (2014). A flare is above half its height for 0.913 widths.
 
-Granulations and pulsations, together the *flicker*, scale the light that spots and planets leave, so they fade in an eclipse. These bring a Sun-like star to about 12 parts per million over 6.5 hours. Nearly all of that is the granulation's, since five-minute waves average out.
+The flicker scales the light that spots and planets leave, so it fades as the star is covered. If you add these lines to the example before it makes the system, they give it a Sun-like scatter of about 12 parts per million over 6.5 hours. Nearly all of that is the granulation's, since five-minute waves average out.
 
 ```c
 starspot_Granulation granulation = {.amplitude = 8e-5, .timescale = 0.003};
@@ -83,6 +115,7 @@ setup.granulations = (starspot_GranulationList){.data = &granulation, .size = 1}
 setup.pulsations = (starspot_PulsationList){.data = &pulsation, .size = 1};
 ```
 
+## Add noise
 An exposure has two noises, and each is 0 if you leave it out. `noise` is a standard deviation that doesn't depend on the light. `photon_noise` is the one that counting photons gives to a flux of 1, so **a flux of 1 made of N photons has a photon noise of 1 / sqrt(N).**
 
 ```c
@@ -90,47 +123,64 @@ An exposure has two noises, and each is 0 if you leave it out. `noise` is a stan
 starspot_Exposure exposure = {.time = {0.99, 1.01}, .noise = 1e-4, .photon_noise = 1e-3};
 ```
 
-Together they make one share, whose standard deviation is `sqrt(noise² + photon_noise² × light)`. So it grows in a flare and shrinks in an eclipse. The light is the flux that the exposure would have without noise or flicker, the neighbor's light included. The flicker is left out so that turning it on changes no other share. That costs little on most stars, since the photon part of the standard deviation is off by about half of the flicker, or 0.004% for a Sun-like star. But with the largest pulsation, it's 18% too small at the peak and 41% too large at the trough.
+Together they make one share, whose standard deviation is `sqrt(noise² + photon_noise² × light)`. So it grows in a flare and shrinks in an eclipse. The light is the flux that the exposure would have without noise or flicker, the neighbor's light included.
 
-Two exposures with the same times get the same draw, even if their noises differ. So **each camera needs a call with its own noise seed.**
+The flicker is left out of that light so that turning it on changes no other share. That costs little on most stars, since the photon part of the standard deviation is off by about half of the flicker, or 0.004% for a Sun-like star. But with the largest pulsation, it's 18% too small at the peak and 41% too large at the trough.
+
+The last argument of `starspot_System_observe` is the noise seed. With one seed, two exposures that have the same times get the same draw, even if their noises differ. So **each camera needs a call with its own noise seed.**
 
 ## Time and memory
-On one core, a star with ten spots and a hot Jupiter takes about 0.5 s for a month of two-minute exposures, and 12 s for four years of half-hour ones. A million exposures take 30 s and 300 MB. Placing the spots from a star's truth takes about as long as drawing them at random, or less, in whatever order they're listed. Overlapping spots cost the most, and a thousand at once take 0.2 s an exposure. Two granulations and five pulsations add about 10% to that star's time, and 170 bytes to each exposure. They double the time of a star with one spot.
+These times are for one core, and varied by about a quarter from run to run. The star turns in 12 days with a shear of 0.2, and has a hot Jupiter and ten spots at a time.
 
-The truth grows with the time that the schedule spans, so don't mix Julian dates with days from zero. Running out of memory aborts the process, unless you call inside `starspot_TRY` with a heap limit (see out/starspot_rt.h).
+| Schedule | Time | Memory |
+|-|-|-|
+| A month of two-minute exposures | 1 to 2 s | 10 MB |
+| Four years of half-hour exposures | 10 s | 20 MB |
+| A million two-minute exposures | 45 s | 260 MB |
+
+Spots cost the most, and more so when they overlap or shear winds them up. A thousand at once take 0.1 to 0.2 s an exposure, and the month takes 30 s if the star turns in half a day. Placing the spots from a star's truth takes about as long as drawing them at random, or less, in whatever order they're listed.
+
+Two granulations and five pulsations add about 10% to that star's time, and 180 bytes to each exposure. They can double the time of a star with one spot.
+
+The truth grows with the time that the schedule spans, so **don't mix Julian dates with days from zero.** With two flares a day, one exposure of each kind lists 6 million events, and takes 10 s and 480 MB. Running out of memory aborts the process, unless you call inside `starspot_TRY` with a heap limit (see out/starspot_rt.h).
 
 ## What's proved
-These hold for every call that returns. That no call panics is only tested.
+Stet's prover has shown that the rules below hold for every input, on every call that returns. The proofs are about the bookkeeping, and say nothing of how bright a sample should be. The last two sections say what they rest on and what they leave to tests.
 
-- **A schedule never changes the history.** The setup alone fixes one list of all the spots, flares and crossings that there ever are. The truth has exactly those that overlap the time that the schedule spans, in order of their starts. So two schedules list the same events wherever they both reach. That the random events have the right rates, sizes and places is only tested.
-- **An exposure gets the same sample in any schedule,** to the bit, and the same share from each event, given the same noise seed. Every share but the noise's, the flicker's included, is also the same with any other noise. That the sample is the right one is only tested.
-- **The flicker changes no spot, flare or crossing** in the truth. That it changes no other share is only tested.
-- **Photon noise changes no share but the noise's,** to the bit, and no spot, flare or crossing. Without it, the formula for the standard deviation gives exactly `noise`. The size of the noise that a sample then gets, with photon noise or without, is only tested.
-- **A crossing is marked as observed exactly when an exposure overlaps it,** and none that an exposure overlaps is left out of the truth. That goes for the planets' transits and the neighbor's eclipses, in every orbit. Whether an orbit crosses its star at all, and when its contacts are, are only tested.
-- **Every exposure gets a sample, whose flux is exactly 1 plus the sum of its shares.** Each share names the noise, the flicker, or an event in the truth that overlaps the exposure. The size of each share, and that it goes to the right event, granulation or pulsation, are only tested.
-- **A planet whose position is behind the star has no silhouette,** hides no light at that instant and shields nothing from another planet. Working out the position is only tested, and so is that such a planet hides no flare.
-- **Two steps of darkening a patch only once are proved,** but the whole rule isn't.
-  - Where several planets hide a point at an instant, exactly one of them counts as the nearest, so long as they go by the same distances. It doesn't matter how those were rounded.
-  - Light is added up along rings. On each ring, a planet is charged once for the arc that it covers, less the nearer planets' arcs. The same goes for a spot and the spots before it.
-  - The rest is only tested: which bodies are looked at, where their arcs are, adding up the rings, that the planets all go by the same distances and that those are the true ones, and that the oldest spot is the one charged.
-  - For a spot behind a planet, the rule is only tested.
-- **A setup is accepted exactly when all of it is within the ranges** in model/possible.stet, and a schedule exactly when each exposure's times, length, noise and photon noise are in range. No planet is accepted whose orbit is open, has no period or runs into the star, and no star that has no period or whose spots are brighter than it is. The field and the reason that a refusal gives are only tested.
+**A schedule never changes the history.** The setup alone fixes one list of all the events that there ever are. The truth has exactly those that overlap the time that the schedule spans, in order of their starts. So two schedules list the same events wherever they both reach.
 
-The main claims are in starspot.stet, proofs/schedules.stet and model/layers.stet. `stet prove --list-claims` lists them all.
+**An exposure measures the same in any schedule.** Given the same noise seed, it gets the same sample, and the same share from each cause, to the bit. Another noise seed, or other noises, can change only the noise's share.
+
+**Neither the noise nor the flicker changes an event in the truth.** That goes for photon noise too. When there's no photon noise, the formula for the standard deviation gives exactly `noise`.
+
+**A crossing is marked as observed exactly when an exposure overlaps it.** No crossing that an exposure overlaps is left out of the truth, whether it's a transit or an eclipse, and whichever orbit it's in.
+
+**Every sample is explained.** Each exposure gets a sample, whose flux is exactly 1 plus the sum of its shares. Each share names the noise, the flicker, or an event in the truth that overlaps the exposure.
+
+**A planet whose position is behind the star hides nothing.** At that instant it takes none of the surface's light, and shields none from another planet.
+
+**Three steps of darkening a patch only once are proved, though the whole rule isn't.** First, the planets are put in order for each short piece of time, by the mean of their true distances at two moments in it. One that's nearer than another at both moments, by a billionth of the star's radius or more, always comes in front of it. Second, where several planets hide a point, exactly one of them is the nearest in that order, however a tie was rounded. Third, light is added up along rings, and on each ring a planet counts the arc that it covers just once, less the arcs of the nearer planets. A spot does the same, less the arcs of the spots before it.
+
+**Impossible input is refused.** A setup is accepted exactly when all of it is within the ranges in model/possible.stet, and a schedule exactly when each exposure's times, length and two noises are in range. No planet is accepted whose orbit is open, has no period or runs into the star. No star is accepted that has no period, or whose spots are brighter than it is.
+
+The main claims are in starspot.stet, proofs/schedules.stet, model/layers.stet and model/proofs/layers.stet. `stet prove --list-claims` lists them all.
 
 ## What's checked as it runs
-The prover can't follow a logarithm, a cube root or a sine. So the proofs about the history rest on checks that are made on every call, and that would panic rather than lose an event: no wait between random events is negative, no random flare is noticeably wider than the brightest could be, and the times, periods and lifetimes that are worked with are within bounds. Indexes and sums are checked at run time too.
+The prover can't follow a logarithm, a cube root or a sine. So the proofs about the history rest on three checks that are made on every call. They check that no wait between random events is negative, that no random flare is noticeably wider than the brightest could be, and that the times, periods and lifetimes in use are within bounds. If one failed, the library would panic, which stops the call, and so wouldn't lose an event silently. Indexes and sums are checked in the same way.
 
 ## What's only tested
-- The brightness itself, against closed forms and against a plain picture of the system that shares none of the geometry. The picture checks each cause's share, and a scan of it checks the crossings' times. The integrals are numerical. Tests hold these to 1 part per million: a transit or an eclipse of an unspotted star by a body of any size, a flare that goes behind a planet or the star's edge, and some long exposures. At an instant, they hold each one's charge to half a part per million where the edges of spots, planets and the star graze, and the same for the total of a crowd of large spots.
-- That planets at the same distance hide the same light however their orbits are written, and take at most three times as long as when they're written alike.
-- That a long list of placed spots is quick, in any order and with lives of any length.
-- That a refusal's limit or sum is what the caller's decimals make.
-- That a share of the flicker is its value times the light that's left at each instant, and is the mean of its pieces' shares to a thousandth of the amplitude.
-- That photon noise only sizes the draw, follows the light, and leaves the flux a number when the star is all dark.
-- That one long exposure takes about as much work as the same time in pieces, and that two granulations and five pulsations at most triple the time of a spotted star with a hot Jupiter.
-- The statistics of the random spots, flares, granulations and noise, and that flares erupt from spots.
-- That four C threads can share a system.
-- That systems at the ends of the ranges don't panic.
+**The brightness is only tested.** The tests compare it with closed forms, and with a slow, plain picture of the system that shares none of the library's geometry. They check how large each share is, and that it goes to the right event, granulation or pulsation. They also check where each planet is, whether its orbit crosses the star at all, and when each crossing begins and ends.
 
-The Stet tests are beside each module and in tests/. test/hosts.sh and test/replay.sh build and run the C programs in hosts/c/.
+**The integrals are numerical, and aim for 1 part per million.** Tests hold them to that for a transit or an eclipse of an unspotted star by a body of any size, for a flare that goes behind a planet or the star's edge, and for some long exposures. At an instant, they hold each share to half of that where the edges of spots, planets and the star graze, and they do the same for the total of a crowd of large spots. model/accuracy.stet says how the tolerances add up.
+
+**The rest of darkening a patch only once is tested.** That covers which spots and planets are looked at, where their arcs are, and how the rings are added up. It covers cutting time wherever one planet passes another, and giving all of the planets the same order in each piece. Tests also check that a spot behind a planet is darkened once, that the oldest spot gets a shared patch, and that planets at the same distance hide the same light however their orbits are written. That a planet behind the star hides no flare is only tested too.
+
+**The random draws are tested by their statistics.** The tests check the rates, sizes and places of the spots and flares, that flares erupt from spots, and how the granulations and the noise scatter.
+
+**Most rules of the flicker and the noise are tested.** A share of the flicker is its value times the light that's left at each instant, and is the mean of its pieces' shares to a thousandth of the amplitude. Turning the flicker on changes no other share. Photon noise only sizes the draw, follows the light, and leaves the flux a number when the star is all dark.
+
+**The wording of a refusal is tested.** It names the right field, and a limit or a sum in its reason is what the caller's decimals make.
+
+**Speed and sturdiness are tested.** One long exposure takes about as much work as the same time in pieces, and a long list of placed spots is quick in any order and with lives of any length. Two granulations and five pulsations at most triple the time of a spotted star with a hot Jupiter. Writing two equal orbits differently at most triples the time too. Four C threads can share a system. That no call panics isn't proved, but tests try systems at the ends of the ranges.
+
+To check a change, run `stet prove --thorough` and then `stet test --thorough --scripts`. The Stet tests are beside each module and in tests/. The scripts in test/ build and run the C programs in hosts/c/, and the example on this page.
